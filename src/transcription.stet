@@ -1,0 +1,108 @@
+// The text that a volunteer types for one page. Each line is an entry, or a part of one:
+//
+//     -> |     |      |        | Smith, weaver
+//     7  | Mar | 1742 | Oakley | Mary, daughter of Thomas Reed
+//     9  | "   | "    | "      | John, son of ->
+import unicode
+
+// Marks an entry that comes from the previous page, or goes on to the next.
+const arrow = "->"
+
+// The whole transcription of a page with no entries. Empty input isn't taken for one, since ditto
+// marks are carried across a blank page, and an empty file is more likely to be a mistake.
+const blank_page = "blank"
+
+const ditto_marks: List<Text> = ["\"", "''", "“", "”", "„", "\u{3003}", "do", "do.", "ditto"]
+
+// The columns in which a ditto mark may stand.
+pub type Column = day | month | year | place
+pub const column_count = 4
+
+pub type Cell = empty | ditto | written(Text)
+
+pub data Line {
+  cells: [Cell; column_count],
+  text: Text,
+  continues: Bool = false,  // The entry began on an earlier page.
+  runs_on: Bool = false,    // The entry goes on to a later page.
+}
+
+pub table Mistake | message: Str {
+  no_entries      | "there are no entries (for a blank page, write the word blank)"
+  not_blank       | "a blank page can't have other lines"
+  column_count    | "expected day | month | year | place | entry"
+  no_text         | "the entry's text is missing"
+  partial_ditto   | "a ditto mark has to be alone in its column"
+  late_arrow      | "only the first entry can begin with ->"
+  early_arrow     | "only the last entry can end with ->"
+  unsafe_to_print | "there's a control character"
+}
+
+pub data Invalid { line_number: Int, mistake: Mistake }
+
+pub fn parse(source: Str) -> List<Line> {
+  rows = content_rows(source)
+  if rows.is_empty() { fail Invalid { line_number: 1, mistake: :no_entries } }
+  if rows.size == 1 and rows[0].text == blank_page { return [] }
+
+  var lines = List<Line>()
+  for at, row in rows {
+    line = parse_line(row.text, is_first: at == 0, is_last: at == rows.size - 1) catch mistake {
+      fail Invalid { line_number: row.number, mistake }
+    }
+
+    lines.push(line)
+  }
+
+  lines
+}
+
+data Row { number: Int, text: Text }
+
+// Returns the lines that aren't empty or comments, with their tabs turned to spaces.
+fn content_rows(source: Str) -> List<Row> {
+  var rows = List<Row>()
+  for at, raw in source.trim_prefix("\u{feff}").lines() {
+    spaced = raw.replace("\t", " ")
+    if spaced.chars.any(c => c.is_unsafe_to_print()) {
+      fail Invalid { line_number: at + 1, mistake: :unsafe_to_print }
+    }
+
+    text = unicode.trim(spaced)
+    if not text.is_empty() and not text.starts_with("#") { rows.push(Row { number: at + 1, text }) }
+  }
+
+  rows
+}
+
+fn parse_line(row: Str, is_first: Bool, is_last: Bool) -> Line {
+  if row == blank_page { fail Mistake.not_blank }
+  (continues, runs_on) = (row.starts_with(arrow), row.ends_with(arrow))
+  if continues and not is_first { fail Mistake.late_arrow }
+  if runs_on and not is_last { fail Mistake.early_arrow }
+
+  fields = row.trim_prefix(arrow).trim_suffix(arrow).split('|').list()
+  [day, month, year, place, rest] = fields else fail Mistake.column_count
+  text = unicode.trim(rest)
+
+  // A page may break just after an entry's date, or just before its place.
+  if text.is_empty() and not continues and not runs_on { fail Mistake.no_text }
+
+  cells = [parse_cell(day), parse_cell(month), parse_cell(year), parse_cell(place)]
+  Line { cells, text, continues, runs_on }
+}
+
+fn parse_cell(field: Str) -> Cell {
+  text = unicode.trim(field)
+  if text.is_empty() { return :empty }
+  if is_ditto_mark(text) { return :ditto }
+
+  // A bare "do" is also a word in names, such as Vila do Conde.
+  if text.words().any(word => is_ditto_mark(word) and word.lower_ascii() != "do") {
+    fail Mistake.partial_ditto
+  }
+
+  :written(text)
+}
+
+fn is_ditto_mark(word: Str) -> Bool { ditto_marks.has(word.lower_ascii()) }

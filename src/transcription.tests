@@ -1,0 +1,58 @@
+import tasks
+
+const sample = """
+  # The ink is faint here.
+  -> | | | | Smith, weaver
+
+  7 | Mar | 1742 | Nether Stowey | Mary
+  9 | " | do. | | John, son of ->
+  """
+
+test "a page is read line by line" {
+  expect parse(sample) == [
+    Line { cells: [:empty, :empty, :empty, :empty], text: "Smith, weaver", continues: true },
+    Line {
+      cells: [:written("7"), :written("Mar"), :written("1742"), :written("Nether Stowey")],
+      text: "Mary",
+    },
+    Line { cells: [:written("9"), :ditto, :ditto, :empty], text: "John, son of", runs_on: true },
+  ]
+}
+
+test "a byte-order mark, tabs and CR LF make no difference" {
+  expect parse("\u{feff}" + sample.replace("\n", "\r\n").replace(" | ", "\t|\t")) == parse(sample)
+}
+
+test "each way to write a ditto mark" {
+  expect parse_cell(each("\"", "''", "“", "”", "„", "\u{3003}", "do", "Do.", "DITTO")) == :ditto
+}
+
+expect parse_cell("Vila do Conde") == :written("Vila do Conde")
+expect parse("# Nothing here.\nblank\n") == []
+
+test "one line can be the middle of an entry" {
+  expect parse("-> | | | | ->")
+    == [Line { cells: [:empty, :empty, :empty, :empty], text: "", continues: true, runs_on: true }]
+}
+
+test "a mistake is reported with its line" {
+  expect parse(each("", "\n", "# Later")) fails Invalid { line_number: 1, mistake: :no_entries }
+  expect parse("||||a\nblank") fails Invalid { line_number: 2, mistake: :not_blank }
+  expect parse("#\n|||a") fails Invalid { line_number: 2, mistake: :column_count }
+  expect parse("|||||a") fails Invalid { line_number: 1, mistake: :column_count }
+  expect parse("7|Mar|1742|Oakley|") fails Invalid { line_number: 1, mistake: :no_text }
+  expect parse("|||Little do.|a") fails Invalid { line_number: 1, mistake: :partial_ditto }
+  expect parse("||||a\n->||||b") fails Invalid { line_number: 2, mistake: :late_arrow }
+  expect parse("||||a->\n||||b") fails Invalid { line_number: 1, mistake: :early_arrow }
+  expect parse("||||a\n#\u{1b}[2J") fails Invalid { line_number: 2, mistake: :unsafe_to_print }
+}
+
+test "damaged text is read or refused, without a panic or a hang" (position: u16, new_byte: u8?) {
+  var input = copy sample.bytes
+  at = Int(position) % input.size
+  if new_byte is some(byte) { input[at] = byte } else { input.truncate(at) }
+  _ = tasks.isolated(
+    limits: tasks.Limits { cpu: :total(1s), memory: 1 << 28 },
+    () => parse(input.utf8_lossy()).size catch _ { 0 },
+  )
+}
