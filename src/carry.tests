@@ -1,0 +1,61 @@
+import ./transcription
+
+// Reads consecutive pages, of which the first has this number.
+fn read_from(first: PageNumber, sources: [Str]) -> List<Entry> {
+  var carry = Carry.fresh(first), entries = List<Entry>()
+  for at, source in sources {
+    carry.read_page(first + at, transcription.parse(source), edit entries)
+  }
+
+  entries
+}
+
+fn places(first: PageNumber, sources: [Str]) -> List<Value> {
+  read_from(first, sources).map(entry => entry.values[3])
+}
+
+test "a ditto mark points back over other ditto marks, empty cells and blank pages" {
+  expect places(1, ["|||Oakley|a\n|||do|b", "||||c", "blank", "|||do|d\n|||Ashby|e\n|||do|f"]) == [
+    :known("Oakley"),
+    :known("Oakley"),
+    :empty,
+    :known("Oakley"),
+    :known("Ashby"),
+    :known("Ashby"),
+  ]
+}
+
+test "each column is carried by itself" {
+  expect read_from(5, ["7|Mar|do|do|a", "9|do|do|Ashby|b"])[1].values
+    == [:known("9"), :known("Mar"), :awaiting(4), :known("Ashby")]
+}
+
+expect places(1, ["|||do|a"]) == [:nothing_above]
+
+test "an entry runs over several pages, and a blank one" {
+  [entry] = read_from(1, ["7||||a ->", "->|Mar|||b ->", "blank", "->|||Oakley|c"])
+    else panic("expected one entry")
+  expect entry.parts.map(part => part.page) == [1, 2, 4]
+  expect entry.values == [:known("7"), :known("Mar"), :empty, :known("Oakley")]
+  expect (entry.beginning, entry.ending) == (:found, :found)
+}
+
+test "a place's name may be split, repeated or dittoed after the break" {
+  expect places(1, ["|||Nether|->", "->|||Stowey|a\n|||do|b"])
+    == [:known("Nether Stowey"), :known("Nether Stowey")]
+  expect places(1, ["|||Oakley|->", each("->|||Oakley|a", "->|||do|a")]) == [:known("Oakley")]
+}
+
+test "the end of a name isn't taken for all of it while its start is missing" {
+  expect places(2, ["->|||Stowey|a\n|||do|b"]) == [:awaiting(1), :awaiting(1)]
+}
+
+test "an arrow on one side of a break joins nothing" {
+  expect read_from(1, ["||||a ->", "||||b"]).map(entry => entry.ending) == [:unmatched, :found]
+  expect read_from(2, ["||||a", "->||||b"]).map(entry => entry.beginning) == [:found, :unmatched]
+}
+
+expect rejoined("son of", "John") == "son of John"
+expect rejoined("Wil=", "liam") == "William"
+expect rejoined("Stoke-", "on-Trent") == "Stoke-on-Trent"
+expect rejoined("", "John") == "John" and rejoined("John", "") == "John"
