@@ -1,0 +1,92 @@
+// The text that the commands print.
+import ./carry { Entry, PageNumber, Value, rejoined }
+import ./transcription { Column }
+
+// Lists the finished entries in book order, then the others with what each one lacks.
+// `finished_pages` is in order.
+pub fn index(entries: [Entry], finished_pages: [PageNumber], page_count: PageNumber) -> Text {
+  var finished = List<Text>(), unfinished = List<Text>()
+  for entry in entries {
+    (if lacks(entry).is_empty() { finished } else { unfinished }).push("{entry_line(entry)}\n")
+  }
+
+  var text = finished.join("")
+  if not finished.is_empty() { text += "\n" }
+  if not unfinished.is_empty() { text += "Unfinished:\n{unfinished.join("")}\n" }
+
+  missing = missing_ranges(finished_pages, page_count)
+  text += "{finished.size} finished, {unfinished.size} unfinished. "
+  text
+    + if missing.is_empty() {
+      "No pages missing.\n"
+    } else {
+      "Pages missing: {missing.join(", ")}.\n"
+    }
+}
+
+pub fn entry_line(entry: Entry) -> Text {
+  pages = page_range(entry.parts[0].page, entry.parts[entry.parts.size - 1].page)
+  var text = ""
+  for part in entry.parts { text = rejoined(text, part.line.text) }
+  if entry.beginning is not :found { text = "-> {text}" }
+  if entry.ending is not :found { text += " ->" }
+
+  line = "{pages} | {date_and_place(entry.values)} | {text}"
+  reasons = lacks(entry)
+  if reasons.is_empty() { line } else { "{line} | {reasons.join("; ")}" }
+}
+
+fn date_and_place(values: [Value]) -> Text {
+  [day, month, year, place] = values.map(value_text) else panic("there are four columns")
+  "{[day, month, year].filter(word => not word.is_empty()).join(" ")} | {place}"
+}
+
+fn value_text(value: Value) -> Text {
+  match value {
+    :empty => ""
+    :known(text) => text
+    :awaiting(_) | :nothing_above => "?"
+  }
+}
+
+// Returns what keeps an entry from being finished.
+fn lacks(entry: Entry) -> List<Text> {
+  var reasons = List<Text>()
+  match entry.beginning {
+    :found => {}
+    :awaiting(page) => reasons.push("awaits page {page}")
+    :unmatched => reasons.push("no earlier page has its beginning")
+  }
+
+  for column in Column.all {
+    match entry.values[Int(column)] {
+      :empty | :known(_) => {}
+      :awaiting(page) => _ = reasons.push_unique("awaits page {page}")
+      :nothing_above => reasons.push("no {column.name} above its ditto mark")
+    }
+  }
+
+  match entry.ending {
+    :found => {}
+    :awaiting(page) => reasons.push("awaits page {page}")
+    :unmatched => reasons.push("no later page has its ending")
+  }
+
+  reasons
+}
+
+// Returns the runs of pages that aren't in `present`, which is in order.
+fn missing_ranges(present: [PageNumber], page_count: PageNumber) -> List<Text> {
+  var ranges = List<Text>(), previous = 0
+  for page in present {
+    if page - 1 > previous { ranges.push(page_range(previous + 1, page - 1)) }
+    previous = page
+  }
+
+  if previous < page_count { ranges.push(page_range(previous + 1, page_count)) }
+  ranges
+}
+
+fn page_range(first: Int, last: Int) -> Text {
+  if first == last { "{first}" } else { "{first}-{last}" }
+}

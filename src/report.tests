@@ -1,0 +1,59 @@
+import ./index as indexing { FinishedPage }
+import ./transcription
+
+// An empty source stands for a missing page.
+fn index_of(sources: [Str]) -> Text {
+  var pages = List<FinishedPage>()
+  for at, source in sources {
+    if source.is_empty() { continue }
+    pages.push(FinishedPage { number: at + 1, lines: transcription.parse(source) })
+  }
+
+  index(indexing.entries(pages, sources.size), pages.map(page => page.number), sources.size)
+}
+
+const first = "7|Mar|1742|Oakley|Mary Reed\n9|do|do|do|John, son of Wil= ->"
+const second = "->||||liam Smith\n2|Apr|do|do|Ann ->"
+const third = "->||||Cole\n5|May|1743|Ashby|Hugh Dale\n6|do|do|do|Joan Dale"
+
+test "a whole book" {
+  expect index_of([first, second, third]) == """
+    1 | 7 Mar 1742 | Oakley | Mary Reed
+    1-2 | 9 Mar 1742 | Oakley | John, son of William Smith
+    2-3 | 2 Apr 1742 | Oakley | Ann Cole
+    3 | 5 May 1743 | Ashby | Hugh Dale
+    3 | 6 May 1743 | Ashby | Joan Dale
+
+    5 finished, 0 unfinished. No pages missing.
+
+    """
+}
+
+test "nothing crosses a missing page" {
+  expect index_of([first, "", second, "", ""]) == """
+    1 | 7 Mar 1742 | Oakley | Mary Reed
+
+    Unfinished:
+    1 | 9 Mar 1742 | Oakley | John, son of Wil= -> | awaits page 2
+    3 | ? ? ? | ? | -> liam Smith | awaits page 2
+    3 | 2 Apr ? | ? | Ann -> | awaits page 2; awaits page 4
+
+    1 finished, 3 unfinished. Pages missing: 2, 4-5.
+
+    """
+}
+
+test "what no missing page could mend is listed too" {
+  expect index_of(["->||||a\n1||do||b ->", "2||||c ->"]) == """
+    Unfinished:
+    1 |  |  | -> a | no earlier page has its beginning
+    1 | 1 ? |  | b -> | no year above its ditto mark; no later page has its ending
+    2 | 2 |  | c -> | no later page has its ending
+
+    0 finished, 3 unfinished. No pages missing.
+
+    """
+}
+
+expect index_of(["", ""]) == "0 finished, 0 unfinished. Pages missing: 1-2.\n"
+expect missing_ranges([Int.max_value()], Int.max_value()) == ["1-9223372036854775806"]
