@@ -1,4 +1,5 @@
 import ./index as indexing { FinishedPage }
+import ./model { Draft }
 import ./transcription
 
 // An empty source stands for a missing page.
@@ -57,3 +58,32 @@ test "what no missing page could mend is listed too" {
 
 expect index_of(["", ""]) == "0 finished, 0 unfinished. Pages missing: 1-2.\n"
 expect missing_ranges([Int.max_value()], Int.max_value()) == ["1-9223372036854775806"]
+
+fn expect_as_model(book: [Draft?]) {
+  var sources = List<Text>()
+  for at, slot in book {
+    sources.push(slot.map(draft => draft.source(at + 1)) else "")
+  }
+
+  printed = index_of(sources.map(source => source[..]))
+  expect model.entries_in(printed) == model.entry_lines(book)
+}
+
+test "any book matches the model" (first_page: Draft?, others: List<Draft?>) {
+  expect_as_model([first_page] + others)
+}
+
+test "every book of three one-line pages matches the model" {
+  var choices: List<Draft?> = [none, Draft { rows: [], continues: false, runs_on: false }]
+  for place in model.Mark.all {
+    for (continues, runs_on) in [(false, false), (false, true), (true, false), (true, true)] {
+      choices.push(Draft { rows: [[:empty, :empty, :empty, place]], continues, runs_on })
+    }
+  }
+
+  for a in choices {
+    for b in choices {
+      for c in choices { expect_as_model([a, b, c]) }
+    }
+  }
+}

@@ -1,0 +1,149 @@
+// A slow model of the index, which calls nothing of the program's. Where the program carries values
+// forward, this looks backward from each ditto mark, as a reader would.
+
+pub table Mark | text: Str {
+  empty        | ""
+  ditto        | "do"
+  first        | "A"
+  second       | "B"
+}
+
+pub type Rows = List<[Mark; 4]> where it.size <= 3
+pub data Draft { rows: Rows, continues: Bool, runs_on: Bool }
+
+// Returns what a volunteer would type. Each line's text is different from every other's.
+pub fn Draft.source(self, page: Int) -> Text {
+  if @rows.is_empty() { return "blank" }
+  var lines = List<Text>()
+  for at, row in @rows {
+    lines.push("{row.map(mark => mark.text).join("|")}|p{page}l{at}")
+  }
+
+  "{if @continues { "->" } else { "" }}{lines.join("\n")}{if @runs_on { "->" } else { "" }}"
+}
+
+data Group {
+  pages: List<Int>,
+  rows: List<[Mark; 4]>,
+  words: List<Text>,
+  continues: Bool,
+  runs_on: Bool,
+}
+
+type Item = gap(Int) | group(Group)
+type Found = text(Text) | lack(Text)
+
+fn items_of(book: [Draft?]) -> List<Item> {
+  var items = List<Item>()
+  for at, slot in book {
+    draft = slot else {
+      items.push(:gap(at + 1))
+      continue
+    }
+
+    for line, row in draft.rows {
+      var group = Group {
+        pages: [at + 1],
+        rows: [row],
+        words: ["p{at + 1}l{line}"],
+        continues: draft.continues and line == 0,
+        runs_on: draft.runs_on and line == draft.rows.size - 1,
+      }
+
+      if group.continues and items.last() is some(:group(start)) and start.runs_on {
+        group = Group {
+          pages: start.pages + group.pages,
+          rows: start.rows + group.rows,
+          words: start.words + group.words,
+          continues: start.continues,
+          runs_on: group.runs_on,
+        }
+
+        _ = items.pop()
+      }
+
+      items.push(:group(group))
+    }
+  }
+
+  items
+}
+
+const column_names: List<Text> = ["day", "month", "year", "place"]
+
+fn look_back(earlier: [Item], column: Int) -> Found {
+  for at, item in reverse earlier {
+    found: Found = match item {
+      :gap(page) => :lack("awaits page {page}")
+      :group(group) => value(group, earlier[..at], column)
+    }
+
+    if found != :text("") { return found }
+  }
+
+  :lack("no {column_names[column]} above its ditto mark")
+}
+
+fn value(group: Group, earlier: [Item], column: Int) -> Found {
+  if group.continues and earlier.last() is some(:gap(page)) { return :lack("awaits page {page}") }
+  marks = group.rows.map(row => row[column]).filter(mark => mark != :empty)
+  start = marks.first() else return :text("")
+  var found: Found = if start == :ditto { look_back(earlier, column) } else { :text(start.text) }
+  for mark in marks[1..] {
+    if mark != :ditto and found is :text(text) and text != mark.text {
+      found = :text("{text} {mark.text}")
+    }
+  }
+
+  found
+}
+
+fn edge_lack(neighbor: Item?, otherwise: Str) -> Text {
+  if neighbor is some(:gap(page)) { "awaits page {page}" } else { otherwise }
+}
+
+// Returns the lines of the index that are entries, in the order that they're printed.
+pub fn entry_lines(book: [Draft?]) -> List<Text> {
+  items = items_of(book)
+  var finished = List<Text>(), unfinished = List<Text>()
+  for at, item in items {
+    :group(group) = item else continue
+    var lacks = List<Text>(), words = copy group.words, cells = List<Text>()
+    if group.continues {
+      lacks.push(edge_lack(items.get(at - 1), "no earlier page has its beginning"))
+      words.insert(0, "->")
+    }
+
+    for column in 0..4 {
+      match value(group, items[..at], column) {
+        :text(text) => cells.push(text)
+        :lack(why) => {
+          cells.push("?")
+          if not lacks.has(why) { lacks.push(why) }
+        }
+      }
+    }
+
+    if group.runs_on {
+      lacks.push(edge_lack(items.get(at + 1), "no later page has its ending"))
+      words.push("->")
+    }
+
+    (from, to) = (group.pages[0], group.pages[group.pages.size - 1])
+    pages = if from == to { "{from}" } else { "{from}-{to}" }
+    date = cells[..3].filter(cell => cell != "").join(" ")
+    line = "{pages} | {date} | {cells[3]} | {words.join(" ")}"
+    if lacks.is_empty() {
+      finished.push(line)
+    } else {
+      unfinished.push("{line} | {lacks.join("; ")}")
+    }
+  }
+
+  finished + unfinished
+}
+
+// Picks the same lines out of what the program printed.
+pub fn entries_in(printed: Str) -> List<Text> {
+  printed.lines().filter(line => line.contains("|")).map(line => copy line)
+}
