@@ -1,5 +1,6 @@
 // The text that the commands print.
 import ./carry { Entry, PageNumber, Value, rejoined }
+import ./page { Page }
 import ./transcription { Column }
 
 // Lists the finished entries in book order, then the others with what each one lacks.
@@ -73,6 +74,19 @@ fn lacks(entry: Entry) -> List<Text> {
   }
 
   reasons
+}
+
+// `pages` is in order.
+pub fn status(pages: [(PageNumber, Page)], page_count: PageNumber) -> Text {
+  var text = "", taken = List<PageNumber>()
+  for (number, page) in pages {
+    holder = page.holder else continue
+    text += "Page {number}: claimed by {holder}\n"
+    taken.push(number)
+  }
+
+  free = missing_ranges(taken, page_count)
+  text + "Free pages: {if free.is_empty() { "none" } else { free.join(", ") }}\n"
 }
 
 // Returns the runs of pages that aren't in `present`, which is in order.
