@@ -10,7 +10,9 @@
 import io
 import json { Json }
 import ./carry { PageNumber }
+import ./index { FinishedPage }
 import ./page { Name, Page }
+import ./transcription
 
 data Description { page_count: PageNumber }
 Description is Json { is_saved = true }
@@ -24,6 +26,7 @@ pub type Problem =
   | other_book(page_count: PageNumber)
   | no_such_page(page_count: PageNumber)
   | no_free_page
+  | not_submitted
 
 pub data Damaged { file: Text, reason: Text }
 
@@ -52,7 +55,7 @@ pub fn Book.hold(self, number: PageNumber, name: Name) {
   @change_page(number, (edit page) => page.hold(name))
 }
 
-// Claims the first page that nobody has claimed, and returns its number.
+// Claims the first page that nobody holds or has submitted, and returns its number.
 pub fn Book.hold_next(self, name: Name) -> PageNumber {
   _shared = @lock("book", shared: true)
   for number in 1..=@page_count {
@@ -78,6 +81,23 @@ pub fn Book.release(self, number: PageNumber, name: Name, force: Bool) {
   @change_page(number, (edit page) => page.release(name, force))
 }
 
+pub fn Book.submit(self, number: PageNumber, name: Name, source: Str) {
+  _ = transcription.parse(source)
+  _shared = @lock("book", shared: true)
+  @change_page(number, (edit page) => page.submit(name, source))
+}
+
+pub fn Book.source(self, number: PageNumber) -> Text {
+  submission = @page(number).submission else fail Problem.not_submitted
+  submission.source
+}
+
+// Returns the pages that have been submitted, in order, as they were at one instant.
+pub fn Book.finished_pages(self) -> List<FinishedPage> {
+  _alone = @lock("book")
+  @saved_numbers().filter_map(number => @finished_page(number))
+}
+
 // Returns the pages that have ever been claimed, in order, as they were at one instant.
 pub fn Book.survey(self) -> List<(PageNumber, Page)> {
   _alone = @lock("book")
@@ -85,8 +105,20 @@ pub fn Book.survey(self) -> List<(PageNumber, Page)> {
 }
 
 fn Book.page(self, number: PageNumber) -> Page {
-  read_json<Page>(@folder, "pages/{number}.json") else Page.new()
+  if number > @page_count { fail Problem.no_such_page(@page_count) }
+  read_json<Page>(@folder, page_file(number)) else Page.new()
 }
+
+fn Book.finished_page(self, number: PageNumber) -> FinishedPage? {
+  submission = try @page(number).submission
+  lines = transcription.parse(submission.source) catch e {
+    fail Damaged { file: @folder.name_of(page_file(number)), reason: e.mistake.message }
+  }
+
+  FinishedPage { number, lines }
+}
+
+fn page_file(number: PageNumber) -> Text { "pages/{number}.json" }
 
 // Every change to a page goes through here.
 fn Book.change_page<E>(self, number: PageNumber, change: fn(edit Page) fails E) {
@@ -94,7 +126,7 @@ fn Book.change_page<E>(self, number: PageNumber, change: fn(edit Page) fails E) 
   _lock = @lock("page-{number}")
   var page = @page(number)
   change(edit page)
-  @folder.save("pages/{number}.json", file_text(page))
+  @folder.save(page_file(number), file_text(page))
 }
 
 // Other names are passed over, such as an editor's backups and the hidden files of unfinished

@@ -4,15 +4,20 @@ import io
 import system
 import ./book
 import ./carry { PageNumber }
+import ./index
 import ./page { Name }
 import ./report
+import ./transcription
 
 // Indexes a parish book that volunteers transcribe a page at a time, in any order.
 type Command =
-  | init(book: cli.File, Init)                                // start a book in a shared folder
+  | init(book: cli.File, Init)  // start a book in a shared folder
   | claim_page(book: cli.File, page: PageNumber?, Volunteer)  // claim a page, or the first free one
-  | release(book: cli.File, page: PageNumber, Release)        // give a claimed page back
-  | status(book: cli.File)                                    // list who has which page
+  | release(book: cli.File, page: PageNumber, Release)  // give a claimed page back
+  | submit(book: cli.File, page: PageNumber, file: cli.File?, Volunteer)  // hand in a claimed page
+  | show(book: cli.File, page: PageNumber)  // print a page as it was submitted
+  | index(book: cli.File)  // print the index
+  | status(book: cli.File)  // list who has which page
 
 data Init {
   pages: PageNumber,  // how many pages the book has
@@ -48,11 +53,30 @@ fn run(command: Command) -> Text {
       book.open(folder.path()).release(number, release.name, release.force)
       "Page {number} is released.\n"
     }
+    :submit(folder, number, file, volunteer) => {
+      opened = book.open(folder.path())
+      opened.submit(number, volunteer.name, read_source(file))
+      "Page {number} is saved.\n"
+    }
+    :show(folder, number) => book.open(folder.path()).source(number)
+    :index(folder) => {
+      opened = book.open(folder.path())
+      pages = opened.finished_pages()
+      entries = index.entries(pages, opened.page_count)
+      report.index(entries, pages.map(page => page.number), opened.page_count)
+    }
     :status(folder) => {
       opened = book.open(folder.path())
       report.status(opened.survey(), opened.page_count)
     }
   }
+}
+
+data NotText {}
+
+// Reads standard input if there's no file.
+fn read_source(file: cli.File?) -> Text {
+  io.reader_or_stdin(file?.path()).read_all().into_text() else fail NotText {}
 }
 
 fn problem_text(problem: book.Problem) -> Text {
@@ -61,12 +85,14 @@ fn problem_text(problem: book.Problem) -> Text {
     :other_book(count) => "that folder already has a book, of {count.with_noun("page")}"
     :no_such_page(count) => "the book has only {count.with_noun("page")}"
     :no_free_page => "there's no free page"
+    :not_submitted => "that page hasn't been submitted"
   }
 }
 
 fn refusal_text(refusal: page.Refusal) -> Text {
   match refusal {
     :held_by(holder) => "that page is claimed by {holder}"
+    :not_claimed => "claim that page before you submit it"
   }
 }
 
@@ -84,6 +110,8 @@ fn main() -> u8 {
     return match failure {
       book.Problem(problem) => complain(refused, problem_text(problem))
       page.Refusal(refusal) => complain(refused, refusal_text(refusal))
+      transcription.Invalid(e) => complain(refused, "line {e.line_number}: {e.mistake.message}")
+      NotText(_) => complain(refused, "the transcription isn't UTF-8 text")
       book.Damaged(damage) => complain(file_trouble, "{damage.file} is damaged: {damage.reason}")
       io.Error(e) => complain(file_trouble, e.unquoted())
     }

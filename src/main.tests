@@ -16,6 +16,15 @@ fn output_of(arguments: Str, input: Str = "") -> Text {
   result.stdout
 }
 
+// Claims a page for Ann, and submits it.
+fn submit(number: Int, source: Str) -> Text {
+  _ = output_of("claim b {number} --as Ann")
+  output_of("submit b {number} --as Ann", input: source)
+}
+
+const first_page = "7|Mar|1742|Oakley|Mary Reed\n9|do|do|do|John, son of ->\n"
+const second_page = "->||||William Smith\n2|Apr|do|do|Ann Cole\n"
+
 fn failure(exit_code: Int, message: Str) -> CommandResult {
   CommandResult { exit_code, stderr: "stitch: {message}\n" }
 }
@@ -67,6 +76,65 @@ test "a damaged page is reported and not replaced, and stray files are ignored" 
     write_file("b/pages/1.json", "?")
     result = run_command(each("claim b 1 --as Ann", "status b"))
     expect result.exit_code == 3 and result.stderr.contains("b/pages/1.json is damaged")
+  })
+}
+
+test "a later page waits in the index until the earlier one comes" with scenarios {
+  with_book(2, () => {
+    _ = submit(2, second_page)
+    expect output_of("index b") == """
+      Unfinished:
+      2 | ? ? ? | ? | -> William Smith | awaits page 1
+      2 | 2 Apr ? | ? | Ann Cole | awaits page 1
+
+      0 finished, 2 unfinished. Pages missing: 1.
+
+      """
+
+    _ = submit(1, first_page)
+    expect output_of("index b") == """
+      1 | 7 Mar 1742 | Oakley | Mary Reed
+      1-2 | 9 Mar 1742 | Oakley | John, son of William Smith
+      2 | 2 Apr 1742 | Oakley | Ann Cole
+
+      3 finished, 0 unfinished. No pages missing.
+
+      """
+  })
+}
+
+test "only the holder can submit or correct a page, but a repeat is harmless" with scenarios {
+  with_book(2, () => {
+    write_file("one", first_page)
+    unclaimed = failure(1, "claim that page before you submit it")
+    expect run_command("submit b 1 one --as Ann") == unclaimed
+    _ = output_of("claim b 1 --as Ann")
+    expect run_command("submit b 1 one --as Bob") == failure(1, "that page is claimed by Ann")
+    expect output_of("submit b 1 one --as Ann") == "Page 1 is saved.\n"
+    expect run_command("submit b 1 --as Ann", input: "blank") == unclaimed
+    expect output_of("claim b --as Cy") == "Page 2 is yours.\n"
+
+    _ = output_of("claim b 1 --as Bob")
+    expect output_of("submit b 1 one --as Ann") == "Page 1 is saved.\n"
+    expect output_of("status b").starts_with("Page 1: revision 1 by Ann, claimed by Bob\n")
+    expect output_of("show b 1") == first_page
+
+    _ = output_of("submit b 1 --as Bob", input: "blank")
+    expect run_command("submit b 1 one --as Ann") == unclaimed
+    expect output_of("status b").starts_with("Page 1: revision 2 by Bob\n")
+  })
+}
+
+test "a transcription with a mistake isn't saved, and the claim is kept" with scenarios {
+  with_book(1, () => {
+    _ = output_of("claim b 1 --as Ann")
+    expect run_command("submit b 1 --as Ann", input: "||||a\nb")
+      == failure(1, "line 2: expected day | month | year | place | entry")
+    expect run_command("submit b 1 --as Ann", input: [0xff])
+      == failure(1, "the transcription isn't UTF-8 text")
+    expect run_command("submit b 1 gone --as Ann") == failure(3, "gone: no such file or folder")
+    expect run_command("show b 1") == failure(1, "that page hasn't been submitted")
+    expect output_of("status b") == "Page 1: claimed by Ann\nFree pages: none\n"
   })
 }
 

@@ -1,4 +1,4 @@
-// Who holds a page.
+// Who holds a page, and what was last submitted for it.
 import json { Json }
 
 pub type Name = Text where is_name(it), "has to be printable, with no space at either end"
@@ -7,14 +7,17 @@ fn is_name(text: Str) -> Bool {
   not text.is_empty() and text == text.trim() and not text.chars.any(c => c.is_unsafe_to_print())
 }
 
-pub type Page { pub readonly holder: Name? = none }
+// `source` is the text as it was typed. Each correction has a higher revision.
+pub data Submission { volunteer: Name, revision: Int, source: Text }
+
+pub type Page { pub readonly holder: Name? = none, pub readonly submission: Submission? = none }
 pub Page is Json { is_saved = true }
 
-pub type Refusal = held_by(Name)
+pub type Refusal = held_by(Name) | not_claimed
 
 pub fn Page.new() -> Page { Page {} }
 
-pub fn Page.is_free(self) -> Bool { @holder is none }
+pub fn Page.is_free(self) -> Bool { @holder is none and @submission is none }
 
 pub fn Page.hold(edit self, name: Name) {
   @refuse_others(name)
@@ -23,6 +26,19 @@ pub fn Page.hold(edit self, name: Name) {
 
 pub fn Page.release(edit self, name: Name, force: Bool) {
   if not force { @refuse_others(name) }
+  @holder = none
+}
+
+// Ends the volunteer's claim. Sending the same text again changes nothing and needs no claim, so a
+// volunteer who got no answer can just try again.
+pub fn Page.submit(edit self, name: Name, source: Str) {
+  is_repeat = @submission is some(last) and last.volunteer == name and last.source == source
+  if is_repeat and @holder != name { return }
+  @refuse_others(name)
+  if @holder is none { fail Refusal.not_claimed }
+
+  revision = (@submission?.revision else 0) + 1
+  @submission = Submission { volunteer: name, revision, source }
   @holder = none
 }
 

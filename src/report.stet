@@ -80,13 +80,20 @@ fn lacks(entry: Entry) -> List<Text> {
 pub fn status(pages: [(PageNumber, Page)], page_count: PageNumber) -> Text {
   var text = "", taken = List<PageNumber>()
   for (number, page) in pages {
-    holder = page.holder else continue
-    text += "Page {number}: claimed by {holder}\n"
+    if page.is_free() { continue }
+    text += "Page {number}: {page_state(page)}\n"
     taken.push(number)
   }
 
   free = missing_ranges(taken, page_count)
   text + "Free pages: {if free.is_empty() { "none" } else { free.join(", ") }}\n"
+}
+
+fn page_state(page: Page) -> Text {
+  var facts = List<Text>()
+  if page.submission is some(last) { facts.push("revision {last.revision} by {last.volunteer}") }
+  if page.holder is some(holder) { facts.push("claimed by {holder}") }
+  facts.join(", ")
 }
 
 // Returns the runs of pages that aren't in `present`, which is in order.
