@@ -2,6 +2,7 @@
 //
 //     book.json       the number of pages
 //     pages/N.json    page N, once it has been claimed
+//     joins/N.json    what crosses from page N to the next, once both are finished
 //     locks/          empty files to lock
 //
 // Files are replaced whole, by a rename, and each is only changed under its own lock. The locks are
@@ -9,8 +10,9 @@
 // also shares the lock locks/book, which a command takes alone to see the book at one instant.
 import io
 import json { Json }
-import ./carry { PageNumber }
-import ./index { FinishedPage }
+import ./carry { Carry, Entry, PageNumber }
+import ./index
+import ./join { FinishedPage, Join }
 import ./page { Name, Page }
 import ./transcription
 
@@ -29,11 +31,20 @@ pub type Problem =
   | not_submitted
 
 pub data Damaged { file: Text, reason: Text }
+pub data JoinsLeftOpen { cause: Text }
+
+pub fn Damaged.message(self) -> Text { "{@file} is damaged: {@reason}" }
+
+// A join that this process made.
+pub data Stitch { join: Join, right: FinishedPage, was_reopened: Bool }
+
+// The book at one instant. `pages` has those that have ever been claimed, in order.
+pub data Survey { pages: List<(PageNumber, Page)>, open_joins: List<PageNumber> }
 
 // Succeeds if the same book is already there, so that it can be run again after a crash.
 pub fn create(path: Path, page_count: PageNumber) {
   book = Book { folder: io.Folder.open_or_create(path), page_count }
-  for name in ["locks", "pages"] { book.folder.make_folders(name) }
+  for name in ["joins", "locks", "pages"] { book.folder.make_folders(name) }
 
   _lock = book.lock("book")
   if read_json<Description>(book.folder, description_file) is some(existing)
@@ -81,31 +92,59 @@ pub fn Book.release(self, number: PageNumber, name: Name, force: Bool) {
   @change_page(number, (edit page) => page.release(name, force))
 }
 
-pub fn Book.submit(self, number: PageNumber, name: Name, source: Str) {
+// The page is saved before its neighbors are looked at. So of two that finish together, at least
+// one sees the other, and the join's lock lets only one of them make it.
+pub fn Book.submit(self, number: PageNumber, name: Name, source: Str) -> List<Stitch> {
   _ = transcription.parse(source)
   _shared = @lock("book", shared: true)
   @change_page(number, (edit page) => page.submit(name, source))
+  @stitch_around(number) catch failure {
+    fail JoinsLeftOpen {
+      cause: match failure {
+        io.Error(e) => e.unquoted()
+        Damaged(damage) => damage.message()
+      },
+    }
+  }
 }
 
 pub fn Book.source(self, number: PageNumber) -> Text {
+  @check_number(number)
   submission = @page(number).submission else fail Problem.not_submitted
   submission.source
 }
 
-// Returns the pages that have been submitted, in order, as they were at one instant.
-pub fn Book.finished_pages(self) -> List<FinishedPage> {
+// Returns the entries, and the numbers of the finished pages. No other process is at work while
+// this holds the lock, so any open join was left by one that died, and this finishes it.
+pub fn Book.entries(self) -> (List<Entry>, List<PageNumber>) {
   _alone = @lock("book")
+  pages = @finished_pages()
+  var joins = @saved_joins(pages)
+  for left in join.open_joins(pages, joins) {
+    if @stitch(left) is some(stitch) { joins[left] = stitch.join }
+  }
+
+  (index.entries(pages, joins, @page_count), pages.map(page => page.number))
+}
+
+pub fn Book.survey(self) -> Survey {
+  _alone = @lock("book")
+  finished = @finished_pages()
+  Survey {
+    pages: @saved_numbers().map(number => (number, @page(number))),
+    open_joins: join.open_joins(finished, @saved_joins(finished)),
+  }
+}
+
+fn Book.finished_pages(self) -> List<FinishedPage> {
   @saved_numbers().filter_map(number => @finished_page(number))
 }
 
-// Returns the pages that have ever been claimed, in order, as they were at one instant.
-pub fn Book.survey(self) -> List<(PageNumber, Page)> {
-  _alone = @lock("book")
-  @saved_numbers().map(number => (number, @page(number)))
+fn Book.check_number(self, number: PageNumber) {
+  if number > @page_count { fail Problem.no_such_page(@page_count) }
 }
 
 fn Book.page(self, number: PageNumber) -> Page {
-  if number > @page_count { fail Problem.no_such_page(@page_count) }
   read_json<Page>(@folder, page_file(number)) else Page.new()
 }
 
@@ -115,19 +154,65 @@ fn Book.finished_page(self, number: PageNumber) -> FinishedPage? {
     fail Damaged { file: @folder.name_of(page_file(number)), reason: e.mistake.message }
   }
 
-  FinishedPage { number, lines }
+  FinishedPage { number, revision: submission.revision, lines }
 }
 
 fn page_file(number: PageNumber) -> Text { "pages/{number}.json" }
 
 // Every change to a page goes through here.
 fn Book.change_page<E>(self, number: PageNumber, change: fn(edit Page) fails E) {
-  if number > @page_count { fail Problem.no_such_page(@page_count) }
+  @check_number(number)
   _lock = @lock("page-{number}")
   var page = @page(number)
   change(edit page)
   @folder.save(page_file(number), file_text(page))
 }
+
+// Makes the joins on both sides of a page, and then each later one until what's carried stops
+// changing. A join that's already up to date was made by a process that goes on from there itself.
+fn Book.stitch_around(self, number: PageNumber) -> List<Stitch> {
+  var made = List<Stitch>()
+  if number > 1 and @stitch(number - 1) is some(stitch) { made.push(stitch) }
+  for left in number..@page_count { made.push(@stitch(left) else break) }
+  made
+}
+
+// Claims the join after this page and brings it up to date. Returns none if there was nothing to
+// do. Everything is read under the join's lock, and whoever changes any of it comes here afterward,
+// so the last to save a join has seen the latest of everything.
+fn Book.stitch(self, number: PageNumber) -> Stitch? {
+  _lock = @lock("join-{number}")
+  left = try @finished_page(number)
+  right = try @finished_page(number + 1)
+  due = join.between(@arriving_at(number), left, right)
+  saved = @saved_join(number)
+  if saved == due { return none }
+
+  // A join can be made again from the pages, so it isn't worth a sync.
+  @folder.save(join_file(number), file_text(due), durable: false)
+  Stitch { join: due, right, was_reopened: saved is not none }
+}
+
+fn Book.arriving_at(self, number: PageNumber) -> Carry {
+  if number > 1
+      and @page(number - 1).submission is not none
+      and @saved_join(number - 1) is some(saved) {
+    return saved.carried
+  }
+
+  Carry.fresh(number)
+}
+
+// A join that a power cut has torn counts as open.
+fn Book.saved_join(self, left: PageNumber) -> Join? {
+  read_json<Join>(@folder, join_file(left)) catch Damaged(_) { none }
+}
+
+fn Book.saved_joins(self, pages: [FinishedPage]) -> Map<PageNumber, Join> {
+  Map.of_pairs(pages.filter_map(page => (page.number, try @saved_join(page.number))))
+}
+
+fn join_file(left: PageNumber) -> Text { "joins/{left}.json" }
 
 // Other names are passed over, such as an editor's backups and the hidden files of unfinished
 // saves.

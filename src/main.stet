@@ -55,15 +55,14 @@ fn run(command: Command) -> Text {
     }
     :submit(folder, number, file, volunteer) => {
       opened = book.open(folder.path())
-      opened.submit(number, volunteer.name, read_source(file))
-      "Page {number} is saved.\n"
+      stitches = opened.submit(number, volunteer.name, read_source(file))
+      "Page {number} is saved.\n{stitches.map(report.stitch).join("")}"
     }
     :show(folder, number) => book.open(folder.path()).source(number)
     :index(folder) => {
       opened = book.open(folder.path())
-      pages = opened.finished_pages()
-      entries = index.entries(pages, opened.page_count)
-      report.index(entries, pages.map(page => page.number), opened.page_count)
+      (entries, finished_pages) = opened.entries()
+      report.index(entries, finished_pages, opened.page_count)
     }
     :status(folder) => {
       opened = book.open(folder.path())
@@ -112,7 +111,11 @@ fn main() -> u8 {
       page.Refusal(refusal) => complain(refused, refusal_text(refusal))
       transcription.Invalid(e) => complain(refused, "line {e.line_number}: {e.mistake.message}")
       NotText(_) => complain(refused, "the transcription isn't UTF-8 text")
-      book.Damaged(damage) => complain(file_trouble, "{damage.file} is damaged: {damage.reason}")
+      book.Damaged(damage) => complain(file_trouble, damage.message())
+      book.JoinsLeftOpen(e) =>
+        complain(file_trouble, "the page is saved, but not joined: {e.cause}")
+      index.OpenJoin(e) =>
+        complain(file_trouble, "the files for page {e.left} were changed by hand meanwhile")
       io.Error(e) => complain(file_trouble, e.unquoted())
     }
   }

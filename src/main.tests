@@ -1,5 +1,7 @@
 // These tests run the real main on a simulated machine.
-import server/scenarios { CommandResult, check_concurrent, run_command, start_command, write_file }
+import server/scenarios {
+  CommandResult, check_concurrent, read_file, remove_file, run_command, start_command, write_file,
+}
 
 // Runs a test's commands on a machine that has a new book in the folder b.
 fn with_book(page_count: Int, scene: fn()) {
@@ -135,6 +137,73 @@ test "a transcription with a mistake isn't saved, and the claim is kept" with sc
     expect run_command("submit b 1 gone --as Ann") == failure(3, "gone: no such file or folder")
     expect run_command("show b 1") == failure(1, "that page hasn't been submitted")
     expect output_of("status b") == "Page 1: claimed by Ann\nFree pages: none\n"
+  })
+}
+
+test "whoever finishes second makes the join" with scenarios {
+  with_book(2, () => {
+    sources = [first_page, second_page]
+    (earlier, later) = each((1, 2), (2, 1))
+    expect submit(earlier, sources[earlier - 1]) == "Page {earlier} is saved.\n"
+    expect submit(later, sources[later - 1]) == """
+      Page {later} is saved.
+      Joined pages 1 and 2, carrying 9 Mar 1742 | Oakley
+        1-2 | 9 Mar 1742 | Oakley | John, son of William Smith
+
+      """
+  })
+}
+
+test "the second volunteer is told when the arrows don't agree" with scenarios {
+  with_book(3, () => {
+    _ = submit(1, first_page)
+    _ = submit(3, "->||||Dale")
+    expect submit(2, "2|Apr|do|do|Ann Cole") == """
+      Page 2 is saved.
+      Joined pages 1 and 2, carrying 9 Mar 1742 | Oakley
+        1 | 9 Mar 1742 | Oakley | John, son of -> | no later page has its ending
+      Joined pages 2 and 3, carrying 2 Apr 1742 | Oakley
+        3 |  |  | -> Dale | no earlier page has its beginning
+
+      """
+  })
+}
+
+test "a correction redoes the joins that it reaches, and no others" with scenarios {
+  with_book(5, () => {
+    for at, place in ["Okeley", "do", "do", "Ashby", "do"] {
+      _ = submit(at + 1, "||1742|{place}|x")
+    }
+
+    expect submit(1, "||1742|Oakley|x") == """
+      Page 1 is saved.
+      Rejoined pages 1 and 2, carrying ? ? 1742 | Oakley
+      Rejoined pages 2 and 3, carrying ? ? 1742 | Oakley
+      Rejoined pages 3 and 4, carrying ? ? 1742 | Oakley
+
+      """
+    expect not output_of("index b").contains("Okeley")
+  })
+}
+
+test "the index finishes a join that's torn or out of date" with scenarios {
+  with_book(2, () => {
+    _ = submit(1, first_page)
+    _ = submit(2, second_page)
+    right_index = output_of("index b")
+    saved = read_file("b/joins/1.json") else panic("the join was saved")
+    write_file("b/joins/1.json", each("", saved.replace("Oakley", "Ashby")))
+    expect output_of("status b").contains("Join 1-2: open")
+    expect output_of("index b") == right_index
+    expect read_file("b/joins/1.json") == saved
+  })
+}
+
+test "a join isn't trusted once the page before it is lost" with scenarios {
+  with_book(3, () => {
+    for at, place in ["Oakley", "do", "do"] { _ = submit(at + 1, "|||{place}|x") }
+    remove_file("b/pages/1.json")
+    expect not output_of("index b").contains("Oakley")
   })
 }
 

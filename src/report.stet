@@ -1,4 +1,5 @@
 // The text that the commands print.
+import ./book { Stitch, Survey }
 import ./carry { Entry, PageNumber, Value, rejoined }
 import ./page { Page }
 import ./transcription { Column }
@@ -25,7 +26,7 @@ pub fn index(entries: [Entry], finished_pages: [PageNumber], page_count: PageNum
     }
 }
 
-pub fn entry_line(entry: Entry) -> Text {
+fn entry_line(entry: Entry) -> Text {
   pages = page_range(entry.parts[0].page, entry.parts[entry.parts.size - 1].page)
   var text = ""
   for part in entry.parts { text = rejoined(text, part.line.text) }
@@ -76,14 +77,23 @@ fn lacks(entry: Entry) -> List<Text> {
   reasons
 }
 
-// `pages` is in order.
-pub fn status(pages: [(PageNumber, Page)], page_count: PageNumber) -> Text {
+pub fn stitch(made: Stitch) -> Text {
+  verb = if made.was_reopened { "Rejoined" } else { "Joined" }
+  pages = "{made.right.number - 1} and {made.right.number}"
+  var text = "{verb} pages {pages}, carrying {date_and_place(made.join.carried.above)}\n"
+  for entry in made.join.entries_at_break(made.right) { text += "  {entry_line(entry)}\n" }
+  text
+}
+
+pub fn status(survey: Survey, page_count: PageNumber) -> Text {
   var text = "", taken = List<PageNumber>()
-  for (number, page) in pages {
+  for (number, page) in survey.pages {
     if page.is_free() { continue }
     text += "Page {number}: {page_state(page)}\n"
     taken.push(number)
   }
+
+  for left in survey.open_joins { text += "Join {left}-{left + 1}: open\n" }
 
   free = missing_ranges(taken, page_count)
   text + "Free pages: {if free.is_empty() { "none" } else { free.join(", ") }}\n"
