@@ -1,7 +1,11 @@
 // These tests run the real main on a simulated machine.
+import sim
+import tasks
 import server/scenarios {
-  CommandResult, check_concurrent, read_file, remove_file, run_command, start_command, write_file,
+  check_all_or_nothing, CommandResult, check_concurrent, read_file, remove_file, run_command,
+  start_command, write_file,
 }
+import ./model { Draft }
 
 // Runs a test's commands on a machine that has a new book in the folder b.
 fn with_book(page_count: Int, scene: fn()) {
@@ -218,6 +222,134 @@ table Claiming | arguments: Str {
 test "two claims at once act as if one came after the other" (first: Claiming, second: Claiming)
     with scenarios {
   with_book(2, () => check_concurrent(first.arguments, second.arguments, reads: ["status b"]))
+}
+
+// Ann holds page 2, Bob holds page 3, and Cy is correcting page 1. Page 4 is finished. One entry
+// runs from page 1 to page 3, and the place on page 4 comes from page 1.
+fn with_busy_book(scene: fn()) {
+  with_book(4, () => {
+    _ = submit(1, "7|Mar|1742|Okeley|John ->")
+    _ = submit(4, "9|do|do|do|Mary")
+    for (number, name, source) in [
+      (1, "Cy", "7|Mar|1742|Oakley|John ->"),
+      (2, "Ann", "->||||son of ->"),
+      (3, "Bob", "->||||William"),
+    ] {
+      _ = output_of("claim b {number} --as {name}")
+      write_file("page{number}", source)
+    }
+
+    scene()
+  })
+}
+
+const submissions: List<Text> = [
+  "submit b 1 page1 --as Cy",
+  "submit b 2 page2 --as Ann",
+  "submit b 3 page3 --as Bob",
+]
+
+const final_index = """
+  1-3 | 7 Mar 1742 | Oakley | John son of William
+  4 | 9 Mar 1742 | Oakley | Mary
+
+  2 finished, 0 unfinished. No pages missing.
+
+  """
+
+// The status comes first, since the index would finish a join that the others had left open.
+fn expect_all_joined() {
+  expect not output_of("status b").contains("open")
+  expect output_of("index b") == final_index
+}
+
+test "wherever one submission is paused for another, each join is made once" with scenarios {
+  set_time_limit(120s)
+  with_busy_book(() => {
+    _ = output_of(submissions[0])
+    (paused, other) = each((1, 2), (2, 1))
+    operation = each(1..=160)
+    (first, second) = sim.pause_at_file_operation(
+      operation,
+      1s,
+      () => output_of(submissions[paused]),
+      _ => output_of(submissions[other]),
+    )
+
+    if operation == 160 { expect second is none }  // So no operation was left out.
+    printed = first + (second else output_of(submissions[other]))
+    for left in 1..4 { expect printed.count("Joined pages {left} and") == 1 }
+    expect_all_joined()
+  })
+}
+
+test "two submissions and a correction at once leave no join open" with scenarios {
+  with_busy_book(() => {
+    _ = simulate(only: [], () => tasks.map_index(3, at => output_of(submissions[at])))
+    expect_all_joined()
+  })
+}
+
+test "whatever fails during three submissions, sending them again finishes the book"
+    with scenarios {
+  set_time_limit(120s)
+  with_busy_book(() => {
+    _ = simulate(() => tasks.map_index(3, at => run_command(submissions[at])))
+    for arguments in submissions { _ = output_of(arguments) }
+    expect output_of("index b") == final_index
+  })
+}
+
+test "a reader sees the book before a correction or after it" with scenarios {
+  set_time_limit(120s)
+  with_busy_book(() => {
+    for arguments in submissions[1..] { _ = output_of(arguments) }
+    reader = each("index b", "status b")
+    (first, second) = each((reader, submissions[0][..]), (submissions[0][..], reader))
+    check_concurrent(first, second, reads: ["status b", "index b"])
+  })
+}
+
+test "a submission and a forced release act as if one came after the other" with scenarios {
+  with_busy_book(() => {
+    check_concurrent(submissions[1], "release b 2 --as Dot --force", reads: ["status b", "index b"])
+  })
+}
+
+test "whatever fails, a command happens completely or not at all" with scenarios {
+  set_time_limit(120s)
+  with_busy_book(() => {
+    _ = output_of(submissions[2])
+    command = each(submissions[1][..], "claim b 4 --as Dot", "release b 2 --as Ann")
+    check_all_or_nothing(command, reads: ["index b", "status b"])
+  })
+}
+
+test "a book whose start was interrupted can be started again" with scenarios {
+  scenarios.run(main, autostart: false, () => {
+    _ = simulate(() => run_command("init b --pages 2"))
+    _ = output_of("init b --pages 2")
+    expect submit(1, "blank") == "Page 1 is saved.\n"
+  })
+}
+
+type SmallBookPage = Int where 1 <= it <= 5
+
+// The model only sees each page's last text, so the order and the earlier texts can't matter.
+test "any order of submissions and corrections gives the model's index" (
+  steps: List<(SmallBookPage, Draft)>,
+) with scenarios {
+  set_time_limit(120s)
+  with_book(5, () => {
+    var latest = List<Draft?>.filled(5, none)
+    for (number, draft) in steps {
+      _ = submit(number, draft.source(number))
+      latest[number - 1] = draft
+    }
+
+    expect not output_of("status b").contains("open")
+    expect model.entries_in(output_of("index b")) == model.entry_lines(latest)
+  })
 }
 
 test "a reader that goes away ends the tool with 141" with scenarios {
