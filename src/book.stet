@@ -8,8 +8,10 @@
 // Files are replaced whole, by a rename, and each is only changed under its own lock. The locks are
 // flocks, so the system frees them however a process ends. Every command that changes something
 // also shares the lock locks/book, which a command takes alone to see the book at one instant.
+import file_details
 import io
 import json { Json }
+import unix { ProcessControl }
 import ./carry { Carry, Entry, PageNumber }
 import ./index
 import ./join { FinishedPage, Join }
@@ -44,6 +46,7 @@ pub data Survey { pages: List<(PageNumber, Page)>, open_joins: List<PageNumber> 
 // Succeeds if the same book is already there, so that it can be run again after a crash.
 pub fn create(path: Path, page_count: PageNumber) {
   book = Book { folder: io.Folder.open_or_create(path), page_count }
+  adopt_permissions(book.folder)
   for name in ["joins", "locks", "pages"] { book.folder.make_folders(name) }
 
   _lock = book.lock("book")
@@ -58,7 +61,14 @@ pub fn create(path: Path, page_count: PageNumber) {
 pub fn open(path: Path) -> Book {
   folder = io.Folder.open_to_edit(path)
   description = read_json<Description>(folder, description_file) else fail Problem.not_a_book
+  adopt_permissions(folder)
   Book { folder, page_count: description.page_count }
+}
+
+// Opens new files to the same people as the folder. Under the usual umask, a volunteer's locks and
+// pages would be denied to those with other accounts.
+fn adopt_permissions(folder: io.Folder) {
+  _ = ProcessControl.umask(~file_details.metadata_of(folder).mode & 0o077)
 }
 
 pub fn Book.hold(self, number: PageNumber, name: Name) {
