@@ -1,0 +1,28 @@
+#!/bin/sh
+# A book of 1,000 pages and 40,000 entries, where page 1 comes last and every ditto mark needs it.
+set -eu
+
+submit() {
+  "$PROGRAM" claim book "$1" --as Ann > /dev/null
+  "$PROGRAM" submit book "$1" "$2" --as Ann > submitted
+}
+
+seq 40 | sed 's/.*/& | do | do | do | John, son of William Smith/' > dittos
+{ echo '1 | Mar | 1742 | Oakley | Mary Reed'; tail -n 39 dittos; } > first
+
+"$PROGRAM" init book --pages 1000 > /dev/null
+for page in $(seq 2 1000); do submit "$page" dittos; done
+"$PROGRAM" index book > index
+[ "$(grep -c 'awaits page 1$' index)" = 39960 ]
+
+submit 1 first
+[ "$(grep -c 'carrying 40 Mar 1742 | Oakley' submitted)" = 999 ]
+"$PROGRAM" index book > index
+[ "$(grep -c ' Mar 1742 | Oakley | ' index)" = 40000 ]
+
+# Pages that nobody has touched cost nothing.
+last=9223372036854775807
+"$PROGRAM" init huge --pages $last > /dev/null
+"$PROGRAM" claim huge $last --as Ann > /dev/null
+"$PROGRAM" submit huge $last first --as Ann > /dev/null
+"$PROGRAM" index huge | grep -q "Pages missing: 1-$((last - 1))"
