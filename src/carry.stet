@@ -32,23 +32,74 @@ pub data Carry {
   missing: PageNumber? = none,   // The missing page, if no line has been read since it.
 }
 
+// Every line that has been read, whether its entry has ended or still runs on.
+pub spec fn Carry.parts_read(self, entries: [Entry]) -> [Part] {
+  parts_of(entries) + if @unfinished is some(entry) { entry.parts } else { [] }
+}
+
+pub spec fn parts_of(entries: [Entry]) -> [Part] { entries.flat_map(entry => entry.parts) }
+
+pub spec fn parts_on(page: PageNumber, lines: [Line]) -> [Part] {
+  lines.map(line => Part { page, line })
+}
+
 // Returns what's known at the top of a page without the page before it.
 pub fn Carry.fresh(page: PageNumber) -> Carry {
+  claim result.unfinished is none
+  claim every column in 0..column_count { result.above[column] is not :known(_) }
+
   if page == 1 { return Carry { above: [Value.nothing_above; column_count] } }
   Carry { above: [Value.awaiting(page - 1); column_count], missing: page - 1 }
 }
 
 // Adds the entries that end on this page to `entries`.
 pub fn Carry.read_page(edit self, page: PageNumber, lines: [Line], edit entries: List<Entry>) {
-  for line in lines { @read_line(page, line, edit entries) }
+  claim @parts_read(entries) == (old self).parts_read(old entries) + parts_on(page, lines)
+
+  for at, line in lines {
+    invariant @parts_read(entries)
+      == (old self).parts_read(old entries) + parts_on(page, lines[..at])
+
+    @read_line(page, line, edit entries)
+  }
 }
 
 // Adds the entry that runs on, if there is one, because the rest of it isn't there to be read.
 pub fn Carry.cut_off(edit self, ending: Edge, edit entries: List<Entry>) {
+  claim @unfinished is none and parts_of(entries) == (old self).parts_read(old entries)
+
   if @unfinished.take() is some(entry) { entries.push(Entry { ..entry, ending }) }
 }
 
 fn Carry.read_line(edit self, page: PageNumber, line: Line, edit entries: List<Entry>) {
+  claim @parts_read(entries) == (old self).parts_read(old entries) + [Part { page, line }]
+
+  // A line joins the entry before it exactly when there's an arrow on both sides.
+  claim @last_entry(entries) is some(entry)
+    and entry.parts
+      == if line.continues and old @unfinished is some(start) {
+        start.parts + [Part { page, line }]
+      } else {
+        [Part { page, line }]
+      }
+
+  claim (@unfinished is not none) == line.runs_on
+
+  // A ditto mark repeats what's above it, and only writing makes a column known.
+  claim every column in 0..column_count {
+    if not line.continues and line.cells[column] is :ditto {
+      @last_entry(entries) is some(entry) and entry.values[column] == (old @above)[column]
+    }
+  }
+
+  claim every column in 0..column_count {
+    if (old self).is_unknown(column) and line.cells[column] is not :written(_) {
+      @is_unknown(column)
+        and @last_entry(entries) is some(entry)
+        and entry.values[column] is not :known(_)
+    }
+  }
+
   if not line.continues { @cut_off(:unmatched, edit entries) }
 
   var entry = @unfinished.take() else new_entry(line.continues, @missing)
@@ -61,6 +112,15 @@ fn Carry.read_line(edit self, page: PageNumber, line: Line, edit entries: List<E
 
   @missing = none
   if line.runs_on { @unfinished = entry } else { entries.push(entry) }
+}
+
+spec fn Carry.last_entry(self, entries: [Entry]) -> Entry? { @unfinished else entries.last() }
+
+spec fn Carry.is_unknown(self, column: Int) -> Bool {
+  require 0 <= column < column_count
+
+  @above[column] is not :known(_)
+    and not (@unfinished is some(entry) and entry.values[column] is :known(_))
 }
 
 fn new_entry(continues: Bool, missing: PageNumber?) -> Entry {

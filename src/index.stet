@@ -1,8 +1,12 @@
 // Puts the finished pages of a book and their joins together as a list of entries.
-import ./carry { Carry, Entry, PageNumber }
+import ./carry { Carry, Entry, PageNumber, Part, parts_of, parts_on }
 import ./join { FinishedPage, Join, follows_on }
 
 pub data OpenJoin { left: PageNumber }
+
+spec fn all_parts(pages: [FinishedPage]) -> [Part] {
+  pages.flat_map(page => parts_on(page.number, page.lines))
+}
 
 // `pages` are in book order, and the ones that haven't been submitted are left out. Each join comes
 // from a file that another process wrote, so it's checked against its pages before it's used.
@@ -11,8 +15,19 @@ pub fn entries(
   joins: Map<PageNumber, Join>,
   page_count: PageNumber,
 ) -> List<Entry> {
+  // Every line of every finished page is in exactly one entry, in order.
+  claim if succeeds { parts_of(result) == all_parts(pages) }
+
+  // A page that follows a missing one is read with nothing from the pages before it.
+  claim before Carry.read_page(arriving, number, _, _) {
+    pages.any(page => page.number == number - 1) or arriving == Carry.fresh(number)
+  }
+
   var found = List<Entry>(), carry = Carry.fresh(1)
   for at, page in pages {
+    invariant carry.parts_read(found) == all_parts(pages[..at])
+    invariant follows_on(pages, at) or carry.unfinished is none
+
     if not follows_on(pages, at) { carry = Carry.fresh(page.number) }
     carry.read_page(page.number, page.lines, edit found)
 

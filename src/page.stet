@@ -19,12 +19,24 @@ pub fn Page.new() -> Page { Page {} }
 
 pub fn Page.is_free(self) -> Bool { @holder is none and @submission is none }
 
+spec fn Page.is_held_by_other(self, name: Name) -> Bool {
+  @holder is some(holder) and holder != name
+}
+
 pub fn Page.hold(edit self, name: Name) {
+  claim fails == (old self).is_held_by_other(name)
+  claim @holder == if fails { old @holder } else { name }
+  claim @submission == old @submission
+
   @refuse_others(name)
   @holder = name
 }
 
 pub fn Page.release(edit self, name: Name, force: Bool) {
+  claim fails == ((old self).is_held_by_other(name) and not force)
+  claim @holder == if fails { old @holder } else { none }
+  claim @submission == old @submission
+
   if not force { @refuse_others(name) }
   @holder = none
 }
@@ -32,6 +44,10 @@ pub fn Page.release(edit self, name: Name, force: Bool) {
 // Ends the volunteer's claim. Sending the same text again changes nothing and needs no claim, so a
 // volunteer who got no answer can just try again.
 pub fn Page.submit(edit self, name: Name, source: Str) {
+  // Only the holder changes a page, and nobody is told that a text is saved when it isn't.
+  claim if old @holder == name { succeeds and @holder is none } else { self == old self }
+  claim if succeeds { @submission is some(saved) and saved.source == source }
+
   is_repeat = @submission is some(last) and last.volunteer == name and last.source == source
   if is_repeat and @holder != name { return }
   @refuse_others(name)
