@@ -43,6 +43,33 @@ pub spec fn parts_on(page: PageNumber, lines: [Line]) -> [Part] {
   lines.map(line => Part { page, line })
 }
 
+pub spec fn Entry.continues(self) -> Bool { @parts.first() is some(part) and part.line.continues }
+pub spec fn Entry.runs_on(self) -> Bool { @parts.last() is some(part) and part.line.runs_on }
+
+// One entry is listed as two, and not for want of a page between them.
+pub spec fn is_divided(first: Entry, second: Entry) -> Bool {
+  first.runs_on() and second.continues() and first.ending is not :awaiting(_)
+}
+
+pub spec fn has_none_divided(entries: [Entry]) -> Bool {
+  every at in 1..entries.size { not is_divided(entries[at - 1], entries[at]) }
+}
+
+// No entry has been divided, and none will be by the next line.
+pub spec fn Carry.keeps_whole(self, entries: [Entry]) -> Bool {
+  has_none_divided(entries) and match @unfinished {
+    some(open) => open.parts.size > 0
+      and open.ending is :found
+      and not (entries.last() is some(last) and is_divided(last, open))
+    none =>
+      not (entries.last() is some(last) and last.runs_on() and last.ending is not :awaiting(_))
+  }
+}
+
+pub spec fn adds_none_awaiting(before: [Entry], after: [Entry]) -> Bool {
+  every entry in after { entry.ending is not :awaiting(_) or before.has(entry) }
+}
+
 // Returns what's known at the top of a page without the page before it.
 pub fn Carry.fresh(page: PageNumber) -> Carry {
   claim result.unfinished is none
@@ -55,10 +82,15 @@ pub fn Carry.fresh(page: PageNumber) -> Carry {
 // Adds the entries that end on this page to `entries`.
 pub fn Carry.read_page(edit self, page: PageNumber, lines: [Line], edit entries: List<Entry>) {
   claim @parts_read(entries) == (old self).parts_read(old entries) + parts_on(page, lines)
+  claim if (old self).keeps_whole(old entries) { @keeps_whole(entries) }
+  claim if (old self).keeps_whole(old entries) { adds_none_awaiting(old entries, entries) }
 
   for at, line in lines {
     invariant @parts_read(entries)
       == (old self).parts_read(old entries) + parts_on(page, lines[..at])
+
+    invariant if (old self).keeps_whole(old entries) { @keeps_whole(entries) }
+    invariant if (old self).keeps_whole(old entries) { adds_none_awaiting(old entries, entries) }
 
     @read_line(page, line, edit entries)
   }
@@ -73,6 +105,8 @@ pub fn Carry.cut_off(edit self, ending: Edge, edit entries: List<Entry>) {
 
 fn Carry.read_line(edit self, page: PageNumber, line: Line, edit entries: List<Entry>) {
   claim @parts_read(entries) == (old self).parts_read(old entries) + [Part { page, line }]
+  claim if (old self).keeps_whole(old entries) { @keeps_whole(entries) }
+  claim if (old self).keeps_whole(old entries) { adds_none_awaiting(old entries, entries) }
 
   // A line joins the entry before it exactly when there's an arrow on both sides.
   claim @last_entry(entries) is some(entry)

@@ -1,11 +1,19 @@
 // Puts the finished pages of a book and their joins together as a list of entries.
-import ./carry { Carry, Entry, PageNumber, Part, parts_of, parts_on }
+import ./carry { Carry, Entry, PageNumber, Part, has_none_divided, parts_of, parts_on }
 import ./join { FinishedPage, Join, follows_on }
 
 pub data OpenJoin { left: PageNumber }
 
 spec fn all_parts(pages: [FinishedPage]) -> [Part] {
   pages.flat_map(page => parts_on(page.number, page.lines))
+}
+
+spec fn awaits_only_missing(found: [Entry], pages: [FinishedPage], page_count: Int) -> Bool {
+  every entry in found {
+    if entry.ending is :awaiting(gap) {
+      gap <= page_count and every page in pages { page.number != gap }
+    }
+  }
 }
 
 // `pages` are in book order, and the ones that haven't been submitted are left out. Each join comes
@@ -15,8 +23,16 @@ pub fn entries(
   joins: Map<PageNumber, Join>,
   page_count: PageNumber,
 ) -> List<Entry> {
+  require every at in 0..pages.size { pages[at].number <= page_count }
+  require every at in 1..pages.size { pages[at - 1].number < pages[at].number }
+
   // Every line of every finished page is in exactly one entry, in order.
   claim if succeeds { parts_of(result) == all_parts(pages) }
+
+  // Parts whose arrows meet are one entry, unless a page between them is missing.
+  claim if succeeds {
+    has_none_divided(result) and awaits_only_missing(result, pages, page_count)
+  }
 
   // A page that follows a missing one is read with nothing from the pages before it.
   claim before Carry.read_page(arriving, number, _, _) {
@@ -27,6 +43,8 @@ pub fn entries(
   for at, page in pages {
     invariant carry.parts_read(found) == all_parts(pages[..at])
     invariant follows_on(pages, at) or carry.unfinished is none
+    invariant has_none_divided(found) and (at == pages.size or carry.keeps_whole(found))
+    invariant awaits_only_missing(found, pages, page_count)
 
     if not follows_on(pages, at) { carry = Carry.fresh(page.number) }
     carry.read_page(page.number, page.lines, edit found)
