@@ -129,12 +129,14 @@ pub fn Book.source(self, number: PageNumber) -> Text {
 pub fn Book.entries(self) -> (List<Entry>, List<PageNumber>) {
   _alone = @lock("book")
   pages = @finished_pages()
-  var joins = @saved_joins(pages)
-  for left in join.open_joins(pages, joins) {
-    if @stitch(left) is some(stitch) { joins[left] = stitch.join }
+  for left in join.open_joins(pages, @saved_joins(pages)) {
+    _ = @stitch(left) catch io.Error(e) {
+      Log.line("stitch: the index is right, but a join is still open: {e}")
+      break
+    }
   }
 
-  (index.entries(pages, joins, @page_count), pages.map(page => page.number))
+  (index.entries(pages, @page_count), pages.map(page => page.number))
 }
 
 pub fn Book.survey(self) -> Survey {

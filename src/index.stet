@@ -1,8 +1,6 @@
-// Puts the finished pages of a book and their joins together as a list of entries.
+// Puts the finished pages of a book together as a list of entries.
 import ./carry { Carry, Entry, PageNumber, Part, has_none_divided, parts_of, parts_on }
-import ./join { FinishedPage, Join, follows_on }
-
-pub data OpenJoin { left: PageNumber }
+import ./join { FinishedPage, follows_on }
 
 spec fn all_parts(pages: [FinishedPage]) -> [Part] {
   pages.flat_map(page => parts_on(page.number, page.lines))
@@ -16,23 +14,17 @@ spec fn awaits_only_missing(found: [Entry], pages: [FinishedPage], page_count: I
   }
 }
 
-// `pages` are in book order, and the ones that haven't been submitted are left out. Each join comes
-// from a file that another process wrote, so it's checked against its pages before it's used.
-pub fn entries(
-  pages: [FinishedPage],
-  joins: Map<PageNumber, Join>,
-  page_count: PageNumber,
-) -> List<Entry> {
+// `pages` leaves out the ones that haven't been submitted. This reads them as the joins do, but
+// takes nothing from a saved join, so neither a crash nor the order of work can affect it.
+pub fn entries(pages: [FinishedPage], page_count: PageNumber) -> List<Entry> {
   require every at in 0..pages.size { pages[at].number <= page_count }
   require every at in 1..pages.size { pages[at - 1].number < pages[at].number }
 
   // Every line of every finished page is in exactly one entry, in order.
-  claim if succeeds { parts_of(result) == all_parts(pages) }
+  claim parts_of(result) == all_parts(pages)
 
   // Parts whose arrows meet are one entry, unless a page between them is missing.
-  claim if succeeds {
-    has_none_divided(result) and awaits_only_missing(result, pages, page_count)
-  }
+  claim has_none_divided(result) and awaits_only_missing(result, pages, page_count)
 
   // A page that follows a missing one is read with nothing from the pages before it.
   claim before Carry.read_page(arriving, number, _, _) {
@@ -49,12 +41,9 @@ pub fn entries(
     if not follows_on(pages, at) { carry = Carry.fresh(page.number) }
     carry.read_page(page.number, page.lines, edit found)
 
-    if follows_on(pages, at + 1) {
-      saved = joins.get(page.number) else fail OpenJoin { left: page.number }
-      if saved.carried != carry { fail OpenJoin { left: page.number } }
-    } else if page.number == page_count {
+    if page.number == page_count {
       carry.cut_off(:unmatched, edit found)
-    } else {
+    } else if not follows_on(pages, at + 1) {
       carry.cut_off(:awaiting(page.number + 1), edit found)
     }
   }

@@ -4,7 +4,6 @@ import io
 import system
 import ./book
 import ./carry { PageNumber }
-import ./index
 import ./page { Name }
 import ./report
 import ./transcription
@@ -114,8 +113,6 @@ fn main() -> u8 {
       book.Damaged(damage) => complain(file_trouble, damage.message())
       book.JoinsLeftOpen(e) =>
         complain(file_trouble, "the page is saved, but not joined: {e.cause}")
-      index.OpenJoin(e) =>
-        complain(file_trouble, "the files for page {e.left} were changed by hand meanwhile")
       io.Error(e) => complain(file_trouble, e.unquoted())
     }
   }

@@ -2,8 +2,8 @@
 import sim
 import tasks
 import server/scenarios {
-  check_all_or_nothing, CommandResult, check_concurrent, read_file, remove_file, run_command,
-  start_command, write_file,
+  check_all_or_nothing, CommandResult, check_concurrent, main_host, read_file, remove_file,
+  run_command, start_command, write_file,
 }
 import ./model { Draft }
 
@@ -200,6 +200,21 @@ test "the index finishes a join that's torn or out of date" with scenarios {
     expect output_of("status b").contains("Join 1-2: open")
     expect output_of("index b") == right_index
     expect read_file("b/joins/1.json") == saved
+  })
+}
+
+test "a join that can't be saved stays open, and the index is still right" with scenarios {
+  with_book(2, () => {
+    _ = submit(1, first_page)
+    _ = output_of("claim b 2 --as Ann")
+    main_host().edit_disk((edit disk) => disk.denied = ["b/locks/join-1"])
+    expect run_command("submit b 2 --as Ann", input: second_page)
+      == failure(3, "the page is saved, but not joined: b/locks/join-1: access is denied")
+
+    index = run_command("index b")
+    expect index.exit_code == 0 and index.stderr.contains("a join is still open")
+    expect index.stdout.contains("1-2 | 9 Mar 1742 | Oakley | John, son of William Smith")
+    expect output_of("status b").contains("Join 1-2: open")
   })
 }
 

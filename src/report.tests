@@ -1,24 +1,17 @@
-import ./carry { Carry }
 import ./index as indexing
-import ./join { FinishedPage, Join }
+import ./join { FinishedPage }
 import ./model { Draft }
 import ./transcription
 
 // An empty source stands for a missing page.
 fn index_of(sources: [Str]) -> Text {
-  var pages = List<FinishedPage>(), joins = Map<PageNumber, Join>()
+  var pages = List<FinishedPage>()
   for at, source in sources {
     if source.is_empty() { continue }
-    page = FinishedPage { number: at + 1, revision: 1, lines: transcription.parse(source) }
-    if pages.last() is some(left) and left.number == at {
-      arriving = joins.get(at - 1)?.carried else Carry.fresh(at)
-      joins[at] = join.between(arriving, left, page)
-    }
-
-    pages.push(page)
+    pages.push(FinishedPage { number: at + 1, revision: 1, lines: transcription.parse(source) })
   }
 
-  index(indexing.entries(pages, joins, sources.size), pages.map(page => page.number), sources.size)
+  index(indexing.entries(pages, sources.size), pages.map(page => page.number), sources.size)
 }
 
 const first = "7|Mar|1742|Oakley|Mary Reed\n9|do|do|do|John, son of Wil= ->"
