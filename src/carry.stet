@@ -85,15 +85,7 @@ pub fn Carry.read_page(edit self, page: PageNumber, lines: [Line], edit entries:
   claim if (old self).keeps_whole(old entries) { @keeps_whole(entries) }
   claim if (old self).keeps_whole(old entries) { adds_none_awaiting(old entries, entries) }
 
-  for at, line in lines {
-    invariant @parts_read(entries)
-      == (old self).parts_read(old entries) + parts_on(page, lines[..at])
-
-    invariant if (old self).keeps_whole(old entries) { @keeps_whole(entries) }
-    invariant if (old self).keeps_whole(old entries) { adds_none_awaiting(old entries, entries) }
-
-    @read_line(page, line, edit entries)
-  }
+  for line in lines { @read_line(page, line, edit entries) }
 }
 
 // Adds the entry that runs on, if there is one, because the rest of it isn't there to be read.

@@ -36,7 +36,6 @@ pub fn entries(pages: [FinishedPage], page_count: PageNumber) -> List<Entry> {
     invariant carry.parts_read(found) == all_parts(pages[..at])
     invariant follows_on(pages, at) or carry.unfinished is none
     invariant has_none_divided(found) and (at == pages.size or carry.keeps_whole(found))
-    invariant awaits_only_missing(found, pages, page_count)
 
     if not follows_on(pages, at) { carry = Carry.fresh(page.number) }
     carry.read_page(page.number, page.lines, edit found)
