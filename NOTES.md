@@ -18,3 +18,21 @@
 5. While I hold a page, nobody else can claim it or submit it, unless they free it by force.
 6. Once I'm told that my page is saved, a crash doesn't lose it, and a crash never leaves the book
    stuck.
+
+## Other rules
+- The index is worked out from the pages' latest text. A saved join tells the next join what was
+  carried, and tells the volunteer what was resolved, but a stale one never reaches the index.
+- Dates and places are kept as they're written. They aren't checked or sorted.
+- A ditto mark in the entry's own text is left as it is. One beside other words in a column, as in
+  `Little do.`, is refused.
+- Ditto marks and split entries pass over a blank page. Empty input is refused, and isn't a blank page.
+- If both parts of a split entry write in a column, the two are joined, unless they're the same. So
+  while its first part is missing, all four columns await that page, as do ditto marks under them.
+- Text that ends with a hyphen at a break keeps the hyphen, and gets no space after it.
+- After several missing pages, an entry is said to await the nearest.
+- A claim never expires, and a volunteer may hold several. Names are compared exactly.
+- A page that's being corrected stays in the index with its old text until the new one is submitted.
+- Sending your last text for a page again succeeds without a claim, and changes nothing.
+- `index` and `status` wait for running commands to end, and need write access, for the lock.
+- A damaged page file stops the commands that read it, and is never overwritten. A damaged join is
+  made again. No link inside the book's folder is followed.
