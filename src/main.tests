@@ -158,6 +158,47 @@ test "whoever finishes second makes the join" with scenarios {
   })
 }
 
+test "a date that's written again after a break is for the lines below" with scenarios {
+  with_book(2, () => {
+    _ = submit(1, "9 | Mar | 1742 | Oakley | John, son of ->\n")
+    expect submit(2, "-> | March | 1743 | \" | William Smith\n2 | \" | \" | \" | Ann Cole\n") == """
+      Page 2 is saved.
+      Joined pages 1 and 2, carrying 9 Mar 1742 | Oakley
+        1-2 | 9 Mar 1742 | Oakley | John, son of William Smith
+
+      """
+    expect output_of("index b") == """
+      1-2 | 9 Mar 1742 | Oakley | John, son of William Smith
+      2 | 2 March 1743 | Oakley | Ann Cole
+
+      2 finished, 0 unfinished. No pages missing.
+
+      """
+  })
+}
+
+test "a join in the middle of an entry carries the last date written" with scenarios {
+  with_book(3, () => {
+    _ = submit(1, "30 | Dec | 1742 | Oakley | Mary Reed\n31 | do | do | do | John, ->\n")
+    _ = submit(3, "-> | do | | | William Smith\n4 | do | do | do | Ann Cole\n")
+    expect submit(2, "-> | Jan | 1743 | | son of ->\n") == """
+      Page 2 is saved.
+      Joined pages 1 and 2, carrying 31 Dec 1742 | Oakley
+      Joined pages 2 and 3, carrying 31 Jan 1743 | Oakley
+        1-3 | 31 Dec 1742 | Oakley | John, son of William Smith
+
+      """
+    expect output_of("index b") == """
+      1 | 30 Dec 1742 | Oakley | Mary Reed
+      1-3 | 31 Dec 1742 | Oakley | John, son of William Smith
+      3 | 4 Jan 1743 | Oakley | Ann Cole
+
+      3 finished, 0 unfinished. No pages missing.
+
+      """
+  })
+}
+
 test "the second volunteer is told when the arrows don't agree" with scenarios {
   with_book(3, () => {
     _ = submit(1, first_page)

@@ -45,6 +45,37 @@ test "nothing crosses a missing page" {
     """
 }
 
+test "a broken month is joined, and so is a place, but a second day isn't" {
+  expect index_of([
+    "9 | Sep= | | Nether | ->",
+    "-> 10 | tember | 1742 | Stowey | John Smith\ndo | do | do | do | Ann Cole",
+  ]) == """
+    1-2 | 9 September 1742 | Nether Stowey | John Smith
+    2 | 10 September 1742 | Nether Stowey | Ann Cole
+
+    2 finished, 0 unfinished. No pages missing.
+
+    """
+}
+
+test "a later part doesn't settle a year that awaits a page" {
+  expect index_of([
+    "7 | Mar | 1741 | Oakley | Mary Reed",
+    "",
+    "9 | Mar | do | Ashby | John, son of ->",
+    "-> | Apr | 1743 | | William Smith\n2 | do | do | do | Ann Cole",
+  ]) == """
+    1 | 7 Mar 1741 | Oakley | Mary Reed
+
+    Unfinished:
+    3-4 | 9 Mar ? | Ashby | John, son of William Smith | awaits page 2
+    4 | 2 Apr ? | Ashby | Ann Cole | awaits page 2
+
+    1 finished, 2 unfinished. Pages missing: 2.
+
+    """
+}
+
 test "what no missing page could mend is listed too" {
   expect index_of(["->||||a\n1||do||b ->", "2||||c ->"]) == """
     Unfinished:
