@@ -1,5 +1,5 @@
 // Reads lines in book order, filling in ditto marks and putting split entries together.
-import ./transcription { Cell, Line, column_count }
+import ./transcription { Cell, Line, column_count, date_column_count }
 
 pub type PageNumber = Int where it >= 1
 
@@ -70,6 +70,32 @@ pub spec fn adds_none_awaiting(before: [Entry], after: [Entry]) -> Bool {
   every entry in after { entry.ending is not :awaiting(_) or before.has(entry) }
 }
 
+spec fn is_whole(text: Str) -> Bool { not text.ends_with("=") and not text.ends_with("-") }
+
+// Where the first cell that an entry fills is written whole, that's its day, month or year.
+pub spec fn Entry.has_first_dates(self) -> Bool {
+  @beginning is :awaiting(_) or every column in 0..date_column_count {
+    match first_cell(@parts, column) {
+      :empty => @values[column] is :empty
+      :written(text) => not is_whole(text) or @values[column] == :known(text)
+      :ditto => true
+    }
+  }
+}
+
+spec fn first_cell(parts: [Part], column: Int) -> Cell {
+  require 0 <= column < column_count
+
+  last = parts.last() else return :empty
+  earlier = first_cell(parts[..parts.size - 1], column)
+  if earlier is :empty { last.line.cells[column] } else { earlier }
+}
+
+pub spec fn Carry.keeps_first_dates(self, entries: [Entry]) -> Bool {
+  (every entry in entries { entry.has_first_dates() })
+    and if @unfinished is some(open) { open.has_first_dates() }
+}
+
 // Returns what's known at the top of a page without the page before it.
 pub fn Carry.fresh(page: PageNumber) -> Carry {
   claim result.unfinished is none
@@ -84,6 +110,7 @@ pub fn Carry.read_page(edit self, page: PageNumber, lines: [Line], edit entries:
   claim @parts_read(entries) == (old self).parts_read(old entries) + parts_on(page, lines)
   claim if (old self).keeps_whole(old entries) { @keeps_whole(entries) }
   claim if (old self).keeps_whole(old entries) { adds_none_awaiting(old entries, entries) }
+  claim if (old self).keeps_first_dates(old entries) { @keeps_first_dates(entries) }
 
   for line in lines { @read_line(page, line, edit entries) }
 }
@@ -99,6 +126,7 @@ fn Carry.read_line(edit self, page: PageNumber, line: Line, edit entries: List<E
   claim @parts_read(entries) == (old self).parts_read(old entries) + [Part { page, line }]
   claim if (old self).keeps_whole(old entries) { @keeps_whole(entries) }
   claim if (old self).keeps_whole(old entries) { adds_none_awaiting(old entries, entries) }
+  claim if (old self).keeps_first_dates(old entries) { @keeps_first_dates(entries) }
 
   // A line joins the entry before it exactly when there's an arrow on both sides.
   claim @last_entry(entries) is some(entry)
@@ -123,6 +151,30 @@ fn Carry.read_line(edit self, page: PageNumber, line: Line, edit entries: List<E
       @is_unknown(column)
         and @last_entry(entries) is some(entry)
         and entry.values[column] is not :known(_)
+    }
+  }
+
+  // A later part doesn't change a whole day, month or year, even one that a ditto mark gave.
+  claim every column in 0..date_column_count {
+    if line.continues
+        and old @unfinished is some(start)
+        and start.values[column] is :known(own)
+        and is_whole(own) {
+      @last_entry(entries) is some(entry) and entry.values[column] == :known(own)
+    }
+  }
+
+  // What it writes there is for the ditto marks below, unless it finishes a broken value.
+  claim every column in 0..date_column_count {
+    if line.continues
+        and old @unfinished is some(start)
+        and start.values[column] is :known(own)
+        and is_whole(own)
+        and (old @above)[column] is :known(last) {
+      match line.cells[column] {
+        :written(text) => not is_whole(last) or @above[column] == :known(text)
+        :empty | :ditto => @above[column] == :known(last)
+      }
     }
   }
 

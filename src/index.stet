@@ -26,6 +26,9 @@ pub fn entries(pages: [FinishedPage], page_count: PageNumber) -> List<Entry> {
   // Parts whose arrows meet are one entry, unless a page between them is missing.
   claim has_none_divided(result) and awaits_only_missing(result, pages, page_count)
 
+  // No later part replaces or adds to a date that an entry began with.
+  claim every entry in result { entry.has_first_dates() }
+
   // A page that follows a missing one is read with nothing from the pages before it.
   claim before Carry.read_page(arriving, number, _, _) {
     pages.any(page => page.number == number - 1) or arriving == Carry.fresh(number)
@@ -36,6 +39,7 @@ pub fn entries(pages: [FinishedPage], page_count: PageNumber) -> List<Entry> {
     invariant carry.parts_read(found) == all_parts(pages[..at])
     invariant follows_on(pages, at) or carry.unfinished is none
     invariant has_none_divided(found) and (at == pages.size or carry.keeps_whole(found))
+    invariant carry.keeps_first_dates(found)
 
     if not follows_on(pages, at) { carry = Carry.fresh(page.number) }
     carry.read_page(page.number, page.lines, edit found)

@@ -6,6 +6,8 @@ pub table Mark | text: Str {
   ditto        | "do"
   first        | "A"
   second       | "B"
+  broken       | "C="
+  hyphened     | "D-"
 }
 
 pub type Rows = List<[Mark; 4]> where it.size <= 3
@@ -75,7 +77,7 @@ fn look_back(earlier: [Item], column: Int) -> Found {
   for at, item in reverse earlier {
     found: Found = match item {
       :gap(page) => :lack("awaits page {page}")
-      :group(group) => value(group, earlier[..at], column)
+      :group(group) => values(group, earlier[..at], column).last() else :text("")
     }
 
     if found != :text("") { return found }
@@ -84,18 +86,33 @@ fn look_back(earlier: [Item], column: Int) -> Found {
   :lack("no {column_names[column]} above its ditto mark")
 }
 
-fn value(group: Group, earlier: [Item], column: Int) -> Found {
-  if group.continues and earlier.last() is some(:gap(page)) { return :lack("awaits page {page}") }
+// Returns the separate values that an entry's parts give in a column. The first is the entry's own,
+// and a ditto mark below it repeats the last.
+fn values(group: Group, earlier: [Item], column: Int) -> List<Found> {
+  if group.continues and earlier.last() is some(:gap(page)) { return [:lack("awaits page {page}")] }
+
   marks = group.rows.map(row => row[column]).filter(mark => mark != :empty)
-  start = marks.first() else return :text("")
-  var found: Found = if start == :ditto { look_back(earlier, column) } else { :text(start.text) }
-  for mark in marks[1..] {
-    if mark != :ditto and found is :text(text) and text != mark.text {
-      found = :text("{text} {mark.text}")
-    }
+  start = marks.first() else return []
+  found: Found = if start == :ditto { look_back(earlier, column) } else { :text(start.text) }
+  :text(first) = found else return [found]
+
+  written = marks[1..].filter(mark => mark != :ditto).map(mark => copy mark.text)
+  if column_names[column] == "place" { return [:text(place_name(first, written))] }
+  unbroken([copy first] + written).map(date => Found.text(date))
+}
+
+// Puts each broken piece together with the one after it.
+fn unbroken(pieces: [Text]) -> List<Text> {
+  pieces.join(" ").replace("= ", "").replace("- ", "-").words().map(word => copy word)
+}
+
+fn place_name(first: Str, later: [Text]) -> Text {
+  var name = copy first
+  for piece in later {
+    if piece != name { name = unbroken([name, piece]).join(" ") }
   }
 
-  found
+  name
 }
 
 fn edge_lack(neighbor: Item?, otherwise: Str) -> Text {
@@ -115,7 +132,7 @@ pub fn entry_lines(book: [Draft?]) -> List<Text> {
     }
 
     for column in 0..4 {
-      match value(group, items[..at], column) {
+      match values(group, items[..at], column).first() else :text("") {
         :text(text) => cells.push(text)
         :lack(why) => {
           cells.push("?")

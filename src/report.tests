@@ -107,15 +107,29 @@ test "any book matches the model" (first_page: Draft?, others: List<Draft?>) {
 
 test "every book of three one-line pages matches the model" {
   var choices: List<Draft?> = [none, Draft { rows: [], continues: false, runs_on: false }]
-  for place in model.Mark.all {
+  for mark in model.Mark.all {
     for (continues, runs_on) in [(false, false), (false, true), (true, false), (true, true)] {
-      choices.push(Draft { rows: [[:empty, :empty, :empty, place]], continues, runs_on })
+      choices.push(Draft { rows: [[:empty, :empty, mark, mark]], continues, runs_on })
     }
   }
 
   for a in choices {
     for b in choices {
       for c in choices { expect_as_model([a, b, c]) }
+    }
+  }
+}
+
+test "every entry of four parts matches the model, as does a ditto mark below it" {
+  (above, a, b) = (each(model.Mark.all), each(model.Mark.all), each(model.Mark.all))
+  for c in model.Mark.all {
+    for d in model.Mark.all {
+      expect_as_model([
+        Draft { rows: [[above; 4], [a; 4]], continues: false, runs_on: true },
+        Draft { rows: [[b; 4]], continues: true, runs_on: true },
+        Draft { rows: [[c; 4]], continues: true, runs_on: true },
+        Draft { rows: [[d; 4], [model.Mark.ditto; 4]], continues: true, runs_on: false },
+      ])
     }
   }
 }

@@ -17,6 +17,7 @@ const ditto_marks: List<Text> = ["\"", "''", "“", "”", "„", "\u{3003}", "d
 // The columns in which a ditto mark may stand.
 pub type Column = day | month | year | place
 pub const column_count = 4
+pub const date_column_count = 3  // They come first.
 
 pub type Cell = empty | ditto | written(Text)
 
