@@ -18,6 +18,8 @@
 5. While I hold a page, nobody else can claim it or submit it, unless they free it by force.
 6. Once I'm told that my page is saved, a crash doesn't lose it, and a crash never leaves the book
    stuck.
+7. An entry's day, month or year is never two values run together, unless the first was marked as
+   broken.
 
 ## Other rules
 - The index is worked out from the pages' latest text. A saved join tells the next join what was
@@ -26,8 +28,11 @@
 - A ditto mark in the entry's own text is left as it is. One beside other words in a column, as in
   `Little do.`, is refused.
 - Ditto marks and split entries pass over a blank page. Empty input is refused, and isn't a blank page.
-- If both parts of a split entry write in a column, the two are joined, unless they're the same. So
-  while its first part is missing, all four columns await that page, as do ditto marks under them.
+- While a split entry's first part is missing, all four columns await that page, as do ditto marks
+  under them.
+- A broken day, month or year joins the next one even if the two are the same, or if the entry got
+  it by a ditto mark. With nothing after it in the entry, it keeps its `=` or hyphen.
+- A `?` that a volunteer types is a value like any other, and leaves nothing unfinished.
 - Text that ends with a hyphen at a break keeps the hyphen, and gets no space after it.
 - After several missing pages, an entry is said to await the nearest.
 - A claim never expires, and a volunteer may hold several. Names are compared exactly.

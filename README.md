@@ -70,6 +70,21 @@ group and mode 2770 before `init`.
   earlier. A word that's broken there ends with `=`.
 - A page with no entries is the one word `blank`. Lines that begin with `#` are comments.
 
+## The date and place of a split entry
+Clerks often write the date again at the head of a page. For day, month and year, each by itself,
+however many pages an entry crosses:
+- The entry keeps the first value that its parts give, written or by a ditto mark.
+- A ditto mark below the entry repeats the last value written in its parts, or else the entry's own.
+  A join reports that as carried.
+- A value that ends with `=` or a hyphen is broken, and joins the next one written in the entry:
+  `Sep=` and `tember` are one value.
+- Where the entry's own value is unknown, and printed as `?`, it and the ditto marks under it stay
+  unfinished, whatever its later parts write.
+
+The parts of a place are joined unless they're the same, since `Nether` and `Stowey` may be one
+name. **So two spellings of a place run together:** `Oakley` and `Okeley` give `Oakley Okeley`, as do
+the ditto marks below. To mend that, correct the later page to have a ditto mark there.
+
 ## What's proved, and what's tested
 Proved, of the code that turns parsed pages into entries:
 - Every line of every finished page is in exactly one entry, in book order.
@@ -77,12 +92,15 @@ Proved, of the code that turns parsed pages into entries:
   Lines are never joined without an arrow on both sides.
 - A page after a missing one is read with no date, place or entry from before the gap, and a column
   stays unknown until a line writes in it.
+- Once an entry has a day, month or year that isn't marked as broken, no later part replaces it or
+  adds to it. What such a part writes there is carried to the lines below.
 
 Also proved, of a page's record: only its holder's submission changes it, nobody else can claim it
 or release it without force, and a submission succeeds only if the record then has its text.
 
 Only tested:
-- Parsing, printing, and which value each ditto mark gets. Generated books are compared with a model.
+- Parsing, printing, joining places and broken values, and which value each ditto mark gets.
+  Generated books are compared with a model.
 - That the order of submissions and corrections doesn't affect the index.
 - The files, locks and joins: that each join is made once when pages finish together, and that a
   kill, a power cut or a failing disk loses no saved page. These run on a simulated machine, and the

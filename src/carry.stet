@@ -183,9 +183,20 @@ fn Carry.read_line(edit self, page: PageNumber, line: Line, edit entries: List<E
   var entry = @unfinished.take() else new_entry(line.continues, @missing)
   entry.parts.push(Part { page, line })
   for column in 0..column_count {
-    value = filled_in(entry.values[column], line.cells[column], @above[column])
-    if value is not :empty { @above[column] = value }
-    entry.values[column] = value
+    cell = line.cells[column]
+    if column < date_column_count and entry.values[column] is :known(own) {
+      // Clerks often write the date again at the head of a page. That's for the lines below.
+      :written(text) = cell else continue
+      if is_broken(own) { entry.values[column] = :known(rejoined(own, text)) }
+      @above[column] = match @above[column] {
+        :known(last) if is_broken(last) => :known(rejoined(last, text))
+        else => :known(text)
+      }
+    } else {
+      value = filled_in(entry.values[column], cell, @above[column])
+      if value is not :empty { @above[column] = value }
+      entry.values[column] = value
+    }
   }
 
   @missing = none
@@ -216,6 +227,7 @@ fn new_entry(continues: Bool, missing: PageNumber?) -> Entry {
 }
 
 // Returns an entry's value in a column, given what its earlier parts had there and its next cell.
+// Once an entry has a value, this is only for its place, whose name may be of several words.
 fn filled_in(so_far: Value, cell: Cell, above: Value) -> Value {
   match (so_far, cell) {
     (:empty, :ditto) => above
@@ -224,6 +236,8 @@ fn filled_in(so_far: Value, cell: Cell, above: Value) -> Value {
     else => so_far
   }
 }
+
+fn is_broken(text: Str) -> Bool { text.ends_with("=") or text.ends_with("-") }
 
 // Joins text that a page break divided. Clerks marked a broken word with "=", and a hyphen belongs
 // to the name.

@@ -46,6 +46,20 @@ test "a place's name may be split, repeated or dittoed after the break" {
   expect places(1, ["|||Oakley|->", each("->|||Oakley|a", "->|||do|a")]) == [:known("Oakley")]
 }
 
+fn months(sources: [Str]) -> List<Value> { read_from(1, sources).map(entry => entry.values[1]) }
+
+test "a broken date joins the next one written, whether or not it's the entry's own" {
+  expect months(["|Sep=|||->", "->|do|||->", "->|tem=|||->", "->|ber|||->", "->|Oct|||a\n|do|||b"])
+    == [:known("September"), :known("Oct")]
+  expect months(["|Aug|||->", "->|Sep=|||->", "->|tember|||a\n|do|||b"])
+    == [:known("Aug"), :known("September")]
+  expect months(["|Mar-|||->", "->|Apr|||a\n|do|||b"]) == [:known("Mar-Apr"), :known("Mar-Apr")]
+}
+
+test "a broken date doesn't join the next entry's" {
+  expect months(["|Sep=|||a", "|Oct|||b"]) == [:known("Sep="), :known("Oct")]
+}
+
 test "the end of a name isn't taken for all of it while its start is missing" {
   expect places(2, ["->|||Stowey|a\n|||do|b"]) == [:awaiting(1), :awaiting(1)]
 }
