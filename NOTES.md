@@ -1,12 +1,7 @@
 # Notes
 
 ## Open questions about the spec
-- **What if two volunteers disagree on whether an entry crosses their break?** Nothing is guessed.
-  The parts are joined only if both are marked. A marked part with no partner is kept out of the
-  finished entries, and listed as needing a correction.
-- **What does a ditto mark under an empty cell repeat?** The nearest value above it in its column.
-- **Who may correct a page?** Anyone who claims it. A volunteer's name is a label and not a login,
-  so the folder's permissions are the only access control.
+None.
 
 ## Rules that must always hold
 1. An entry that spans pages appears exactly once, even when both pages finish together, and no
@@ -22,6 +17,11 @@
    broken.
 
 ## Other rules
+- The parts of an entry are joined only if both are marked. A marked part with no partner is kept
+  out of the finished entries, and listed as needing a correction.
+- A ditto mark under an empty cell repeats the nearest value above it in its column.
+- Anyone who claims a page may correct it. A volunteer's name is a label and not a login, so the
+  folder's permissions are the only access control.
 - The index is worked out from the pages' latest text. A saved join tells the next join what was
   carried, and tells the volunteer what was resolved, but a stale one never reaches the index.
 - Dates and places are kept as they're written. They aren't checked or sorted.
