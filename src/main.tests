@@ -267,6 +267,27 @@ test "a join isn't trusted once the page before it is lost" with scenarios {
   })
 }
 
+test "a date that an earlier version ran together in a saved join goes no further" with scenarios {
+  with_book(4, () => {
+    _ = submit(1, "9|Mar|1742|Oakley|John, son of ->")
+    _ = submit(2, "->|March|1743|do|William Smith\n2|do|do|do|Ann Cole")
+    _ = submit(3, "5|do|do|do|Hugh ->")
+    write_file("b/joins/2.json", concat([
+      `{"left_revision":1,"right_revision":1,"carried":{"above":[{"known":"2"},`,
+      `{"known":"Mar March"},{"known":"1742 1743"},{"known":"Oakley"}]}}`,
+    ]))
+
+    expect submit(4, "->||||Dale") == """
+      Page 4 is saved.
+      Joined pages 3 and 4, carrying 5 March 1743 | Oakley
+        3-4 | 5 March 1743 | Oakley | Hugh Dale
+
+      """
+    expect output_of("index b").contains("2 | 2 March 1743 | Oakley | Ann Cole")
+    expect not output_of("status b").contains("open")
+  })
+}
+
 table Claiming | arguments: Str {
   named        | "claim b 1 --as Ann"
   rival        | "claim b 1 --as Bob"
