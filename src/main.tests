@@ -1,10 +1,12 @@
 // These tests run the real main on a simulated machine.
+import json { Json }
 import sim
 import tasks
 import server/scenarios {
   check_all_or_nothing, CommandResult, check_concurrent, main_host, read_file, remove_file,
   run_command, start_command, write_file,
 }
+import ./carry { Carry, Value }
 import ./model { Draft }
 
 // Runs a test's commands on a machine that has a new book in the folder b.
@@ -426,6 +428,70 @@ test "any order of submissions and corrections gives the model's index" (
 
     expect not output_of("status b").contains("open")
     expect model.entries_in(output_of("index b")) == model.entry_lines(latest)
+  })
+}
+
+// A join as the first version saved it.
+data FirstJoin { left_revision: Int, right_revision: Int, carried: Carry }
+FirstJoin is Json
+
+// Rewrites the joins as the first version's. If `spoil` is set, all that they carry is wrong.
+fn age_joins(page_count: Int, spoil: Bool) {
+  for left in 1..page_count {
+    var saved = json.decode_saved<FirstJoin>(read_file("b/joins/{left}.json") else continue)
+    if spoil {
+      saved.carried.above = [Value.known("stale"); 4]
+      if edit saved.carried.unfinished is some(entry) { entry.values = [Value.known("stale"); 4] }
+    }
+
+    write_file("b/joins/{left}.json", json.encode(saved))
+  }
+}
+
+// Returns what's printed by one more submission, once `prepare` has been at the book.
+fn resumed(pages: [Draft?], number: Int, draft: Draft, prepare: fn()) -> Text {
+  var printed = ""
+  with_book(pages.size, () => {
+    for at, slot in pages {
+      if slot is some(page) { _ = submit(at + 1, page.source(at + 1)) }
+    }
+
+    prepare()
+    printed = submit(number, draft.source(number)) + output_of("status b") + output_of("index b")
+    expect not output_of("status b").contains("open")
+  })
+
+  printed
+}
+
+test "a book with an earlier version's joins gives the answers of a new one" (
+  pages: [Draft?; 5],
+  number: SmallBookPage,
+  draft: Draft,
+) with scenarios {
+  set_time_limit(120s)
+  right = resumed(pages, number, draft, () => {})
+  expect resumed(pages, number, draft, () => age_joins(5, spoil: false)) == right
+
+  // A wrong join is also listed as open, or reported as it's made again.
+  printed = resumed(pages, number, draft, () => age_joins(5, spoil: true))
+  expect not printed.contains("stale")
+  expect right.lines().all(line => printed.lines().has(line))
+}
+
+test "submissions at once leave none of an earlier version's joins open" with scenarios {
+  set_time_limit(120s)
+  with_book(5, () => {
+    for at, month in ["Mar", "do", "do", "do"] { _ = submit(at + 1, "|{month}|||x") }
+    age_joins(5, spoil: each(false, true))
+
+    // Together, the two corrections leave page 3 with the month that it had.
+    changes = [(1, "|Apr|||x"), (2, "|Mar|||x"), (5, "|do|||x")]
+    printed =
+      simulate(only: [], () => tasks.map_index(3, at => submit(changes[at].0, changes[at].1)))
+    expect not printed.join("").contains("stale")
+    expect not output_of("status b").contains("open")
+    expect output_of("index b").contains("5 | Mar |  | x")
   })
 }
 
