@@ -56,7 +56,8 @@ stitch index oakley
 
 To correct a page, claim it again, edit what `show` prints, and submit that. Its joins are made
 again, and so is each later one that the change reaches. If a command is killed, run it again.
-`index` also finishes any joins that were left open.
+`index` also finishes any joins that were left open, or that an earlier version got wrong, so a book
+that's already started needs nothing submitted again.
 
 The exit code is 1 for a refusal, 2 for a wrong command line, and 3 for trouble with a file.
 
@@ -102,6 +103,7 @@ Only tested:
 - Parsing, printing, joining places and broken values, and which value each ditto mark gets.
   Generated books are compared with a model.
 - That the order of submissions and corrections doesn't affect the index.
+- That a book with an earlier version's joins gives the same answers as a new one.
 - The files, locks and joins: that each join is made once when pages finish together, and that a
   kill, a power cut or a failing disk loses no saved page. These run on a simulated machine, and the
   races and kills with real processes too.

@@ -38,7 +38,7 @@ pub data JoinsLeftOpen { cause: Text }
 pub fn Damaged.message(self) -> Text { "{@file} is damaged: {@reason}" }
 
 // A join that this process made.
-pub data Stitch { join: Join, right: FinishedPage, was_reopened: Bool }
+pub data Stitch { join: Join, right: FinishedPage, replaced: Join? }
 
 // The book at one instant. `pages` has those that have ever been claimed, in order.
 pub data Survey { pages: List<(PageNumber, Page)>, open_joins: List<PageNumber> }
@@ -186,7 +186,9 @@ fn Book.stitch_around(self, number: PageNumber) -> List<Stitch> {
   var made = List<Stitch>()
   if number > 1 and @stitch(number - 1) is some(stitch) { made.push(stitch) }
   for left in number..@page_count { made.push(@stitch(left) else break) }
-  made
+
+  // A join from older rules is always saved again, but that's only news if it was wrong.
+  made.filter(stitch => not stitch.join.agrees_with(stitch.replaced))
 }
 
 // Claims the join after this page and brings it up to date. Returns none if there was nothing to
@@ -202,17 +204,37 @@ fn Book.stitch(self, number: PageNumber) -> Stitch? {
 
   // A join can be made again from the pages, so it isn't worth a sync.
   @folder.save(join_file(number), file_text(due), durable: false)
-  Stitch { join: due, right, was_reopened: saved is not none }
+  Stitch { join: due, right, replaced: saved }
 }
 
 fn Book.arriving_at(self, number: PageNumber) -> Carry {
   if number > 1
       and @page(number - 1).submission is not none
       and @saved_join(number - 1) is some(saved) {
-    return saved.carried
+    return if saved.has_current_rules() { saved.carried } else { @reread_before(number) }
   }
 
   Carry.fresh(number)
+}
+
+// Works out what's carried to a page from the pages before it, going back to a missing one or to a
+// join with the current rules. Whoever corrects one of them meanwhile finds each join from there to
+// this page out of date, and so comes here afterward.
+fn Book.reread_before(self, number: PageNumber) -> Carry {
+  var earlier = List<FinishedPage>(), carry = Carry.fresh(number)
+  for left in reverse 1..number {
+    page = @finished_page(left) else break
+    if @saved_join(left) is some(saved) and saved.has_current_rules() {
+      carry = saved.carried
+      break
+    }
+
+    earlier.push(page)
+    carry = Carry.fresh(left)
+  }
+
+  for page in reverse earlier { carry = join.across(carry, page) }
+  carry
 }
 
 // A join that a power cut has torn counts as open.

@@ -6,14 +6,35 @@ import ./transcription { Line }
 
 pub data FinishedPage { number: PageNumber, revision: Int, lines: List<Line> }
 
-pub data Join { left_revision: Int, right_revision: Int, carried: Carry }
+// Raise this whenever the same pages would carry something else, so older joins aren't trusted.
+const current_rules = 2
+
+pub data Join { left_revision: Int, right_revision: Int, carried: Carry, rules: Int = 1 }
 pub Join is Json { is_saved = true }
+
+pub fn Join.has_current_rules(self) -> Bool { @rules == current_rules }
+
+// Returns whether `saved` says the same as this join, whichever rules it was made by.
+pub fn Join.agrees_with(self, saved: Join?) -> Bool {
+  saved is some(other) and other == Join { ..self, rules: other.rules }
+}
 
 // Returns the join that's due between two pages. `arriving` is what was carried to the left one.
 pub fn between(arriving: Carry, left: FinishedPage, right: FinishedPage) -> Join {
+  carried = across(arriving, left)
+  Join {
+    left_revision: left.revision,
+    right_revision: right.revision,
+    carried,
+    rules: current_rules,
+  }
+}
+
+// Returns what's carried from a page, given what was carried to it.
+pub fn across(arriving: Carry, page: FinishedPage) -> Carry {
   var carried = copy arriving, ended = List<Entry>()
-  carried.read_page(left.number, left.lines, edit ended)
-  Join { left_revision: left.revision, right_revision: right.revision, carried }
+  carried.read_page(page.number, page.lines, edit ended)
+  carried
 }
 
 // Returns the entry that this join completes, or a part that it finds no partner for.
@@ -39,7 +60,7 @@ pub fn open_joins(pages: [FinishedPage], saved: Map<PageNumber, Join>) -> List<P
 
     left = pages[at - 1]
     due = between(carry, left, right)
-    if saved.get(left.number) != due { open.push(left.number) }
+    if not due.agrees_with(saved.get(left.number)) { open.push(left.number) }
     carry = due.carried
   }
 

@@ -7,6 +7,7 @@ import server/scenarios {
   run_command, start_command, write_file,
 }
 import ./carry { Carry, Value }
+import ./join { Join }
 import ./model { Draft }
 
 // Runs a test's commands on a machine that has a new book in the folder b.
@@ -438,13 +439,18 @@ FirstJoin is Json
 // Rewrites the joins as the first version's. If `spoil` is set, all that they carry is wrong.
 fn age_joins(page_count: Int, spoil: Bool) {
   for left in 1..page_count {
-    var saved = json.decode_saved<FirstJoin>(read_file("b/joins/{left}.json") else continue)
+    var saved = json.decode_saved<Join>(read_file("b/joins/{left}.json") else continue)
     if spoil {
       saved.carried.above = [Value.known("stale"); 4]
       if edit saved.carried.unfinished is some(entry) { entry.values = [Value.known("stale"); 4] }
     }
 
-    write_file("b/joins/{left}.json", json.encode(saved))
+    Join { left_revision, right_revision, carried, .. } = take saved
+    write_file("b/joins/{left}.json", json.encode(FirstJoin {
+      left_revision,
+      right_revision,
+      carried,
+    }))
   }
 }
 

@@ -78,7 +78,7 @@ fn lacks(entry: Entry) -> List<Text> {
 }
 
 pub fn stitch(made: Stitch) -> Text {
-  verb = if made.was_reopened { "Rejoined" } else { "Joined" }
+  verb = if made.replaced is not none { "Rejoined" } else { "Joined" }
   pages = "{made.right.number - 1} and {made.right.number}"
   var text = "{verb} pages {pages}, carrying {date_and_place(made.join.carried.above)}\n"
   for entry in made.join.entries_at_break(made.right) { text += "  {entry_line(entry)}\n" }
