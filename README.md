@@ -93,15 +93,15 @@ Proved, of the code that turns parsed pages into entries:
   Lines are never joined without an arrow on both sides.
 - A page after a missing one is read with no date, place or entry from before the gap, and a column
   stays unknown until a line writes in it.
-- Once an entry has a day, month or year that isn't marked as broken, no later part replaces it or
-  adds to it. What such a part writes there is carried to the lines below.
+- Once an entry has a known day, month or year that isn't marked as broken, no later part replaces
+  it or adds to it.
 
 Also proved, of a page's record: only its holder's submission changes it, nobody else can claim it
 or release it without force, and a submission succeeds only if the record then has its text.
 
 Only tested:
-- Parsing, printing, joining places and broken values, and which value each ditto mark gets.
-  Generated books are compared with a model.
+- Parsing, printing, joining places and broken values, which value each ditto mark gets, and that a
+  later part leaves a `?` as it is. Generated books are compared with a model.
 - That the order of submissions and corrections doesn't affect the index.
 - That a book with an earlier version's joins gives the same answers as a new one.
 - The files, locks and joins: that each join is made once when pages finish together, and that a
