@@ -428,7 +428,7 @@ test "any order of submissions and corrections gives the model's index" (
     }
 
     expect not output_of("status b").contains("open")
-    expect model.entries_in(output_of("index b")) == model.entry_lines(latest)
+    expect output_of("index b") == model.index(latest)
   })
 }
 

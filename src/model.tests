@@ -8,17 +8,40 @@ pub table Mark | text: Str {
   second       | "B"
   broken       | "C="
   hyphened     | "D-"
+  phrase       | "E F"
+}
+
+// How a line's text ends. Only a part of a split entry can have none.
+pub table Wording | ending: Str {
+  plain           | ""
+  phrase          | " x"
+  broken          | "="
+  hyphened        | "-"
+  absent          | ""
 }
 
 pub type Rows = List<[Mark; 4]> where it.size <= 3
-pub data Draft { rows: Rows, continues: Bool, runs_on: Bool }
 
-// Returns what a volunteer would type. Each line's text is different from every other's.
+pub data Draft {
+  rows: Rows,
+  continues: Bool,
+  runs_on: Bool,
+  wordings: [Wording; 3] = [Wording.plain; 3],
+}
+
+// Each line's text, if it has any, is different from every other's.
+fn Draft.text(self, page: Int, line: Int) -> Text {
+  has_arrow = (@continues and line == 0) or (@runs_on and line == @rows.size - 1)
+  if has_arrow and @wordings[line] is :absent { return "" }
+  "p{page}l{line}{@wordings[line].ending}"
+}
+
+// Returns what a volunteer would type.
 pub fn Draft.source(self, page: Int) -> Text {
   if @rows.is_empty() { return "blank" }
   var lines = List<Text>()
   for at, row in @rows {
-    lines.push("{row.map(mark => mark.text).join("|")}|p{page}l{at}")
+    lines.push("{row.map(mark => mark.text).join("|")}|{@text(page, at)}")
   }
 
   "{if @continues { "->" } else { "" }}{lines.join("\n")}{if @runs_on { "->" } else { "" }}"
@@ -47,7 +70,7 @@ fn items_of(book: [Draft?]) -> List<Item> {
       var group = Group {
         pages: [at + 1],
         rows: [row],
-        words: ["p{at + 1}l{line}"],
+        words: [draft.text(at + 1, line)],
         continues: draft.continues and line == 0,
         runs_on: draft.runs_on and line == draft.rows.size - 1,
       }
@@ -103,7 +126,7 @@ fn values(group: Group, earlier: [Item], column: Int) -> List<Found> {
 
 // Puts each broken piece together with the one after it.
 fn unbroken(pieces: [Text]) -> List<Text> {
-  pieces.join(" ").replace("= ", "").replace("- ", "-").words().map(word => copy word)
+  pieces.join("|").replace("=|", "").replace("-|", "-").split('|').map(value => copy value)
 }
 
 fn place_name(first: Str, later: [Text]) -> Text {
@@ -119,13 +142,14 @@ fn edge_lack(neighbor: Item?, otherwise: Str) -> Text {
   if neighbor is some(:gap(page)) { "awaits page {page}" } else { otherwise }
 }
 
-// Returns the lines of the index that are entries, in the order that they're printed.
-pub fn entry_lines(book: [Draft?]) -> List<Text> {
+// Returns the index's lines for the finished entries, and for the others.
+fn entry_lines(book: [Draft?]) -> (List<Text>, List<Text>) {
   items = items_of(book)
   var finished = List<Text>(), unfinished = List<Text>()
   for at, item in items {
     :group(group) = item else continue
-    var lacks = List<Text>(), words = copy group.words, cells = List<Text>()
+    var lacks = List<Text>(), cells = List<Text>()
+    var words: List<Text> = [unbroken(group.words.filter(word => word != "")).join(" ")]
     if group.continues {
       lacks.push(edge_lack(items.get(at - 1), "no earlier page has its beginning"))
       words.insert(0, "->")
@@ -157,10 +181,29 @@ pub fn entry_lines(book: [Draft?]) -> List<Text> {
     }
   }
 
-  finished + unfinished
+  (finished, unfinished)
 }
 
-// Picks the same lines out of what the program printed.
-pub fn entries_in(printed: Str) -> List<Text> {
-  printed.lines().filter(line => line.contains("|")).map(line => copy line)
+fn missing_pages(book: [Draft?]) -> Text {
+  var ranges = List<Text>(), pages_before = 0
+  for run in book.chunks_by(slot => slot is none) {
+    (from, to) = (pages_before + 1, pages_before + run.size)
+    if run[0] is none {
+      ranges.push(if from == to { "{from}" } else { "{from}-{to}" })
+    }
+
+    pages_before = to
+  }
+
+  if ranges.is_empty() { "No pages missing." } else { "Pages missing: {ranges.join(", ")}." }
+}
+
+// Returns all that `index` should print.
+pub fn index(book: [Draft?]) -> Text {
+  (finished, unfinished) = entry_lines(book)
+  var paragraphs = List<Text>()
+  if not finished.is_empty() { paragraphs.push(finished.join("\n")) }
+  if not unfinished.is_empty() { paragraphs.push("Unfinished:\n{unfinished.join("\n")}") }
+  paragraphs.push("{finished.size} finished, {unfinished.size} unfinished. {missing_pages(book)}")
+  "{paragraphs.join("\n\n")}\n"
 }

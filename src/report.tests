@@ -88,6 +88,11 @@ test "what no missing page could mend is listed too" {
     """
 }
 
+test "a question mark that a volunteer types is a value like any other" {
+  expect index_of(["?|Mar|||a", "do|do|||b"])
+    .starts_with("1 | ? Mar |  | a\n2 | ? Mar |  | b\n\n2 ")
+}
+
 expect index_of(["", ""]) == "0 finished, 0 unfinished. Pages missing: 1-2.\n"
 expect missing_ranges([Int.max_value()], Int.max_value()) == ["1-9223372036854775806"]
 
@@ -97,8 +102,7 @@ fn expect_as_model(book: [Draft?]) {
     sources.push(slot.map(draft => draft.source(at + 1)) else "")
   }
 
-  printed = index_of(sources.map(source => source[..]))
-  expect model.entries_in(printed) == model.entry_lines(book)
+  expect index_of(sources.map(source => source[..])) == model.index(book)
 }
 
 test "any book matches the model" (first_page: Draft?, others: List<Draft?>) {
@@ -129,6 +133,22 @@ test "every entry of four parts matches the model, as does a ditto mark below it
         Draft { rows: [[b; 4]], continues: true, runs_on: true },
         Draft { rows: [[c; 4]], continues: true, runs_on: true },
         Draft { rows: [[d; 4], [model.Mark.ditto; 4]], continues: true, runs_on: false },
+      ])
+    }
+  }
+}
+
+test "every way to word an entry of four parts matches the model" {
+  (continues, runs_on) = (each(false, true), each(false, true))
+  (a, b) = (each(model.Wording.all), each(model.Wording.all))
+  for c in model.Wording.all {
+    for d in model.Wording.all {
+      rows: model.Rows = [[model.Mark.first; 4]]
+      expect_as_model([
+        Draft { rows, continues, runs_on: true, wordings: [a; 3] },
+        Draft { rows, continues: true, runs_on: true, wordings: [b; 3] },
+        Draft { rows, continues: true, runs_on: true, wordings: [c; 3] },
+        Draft { rows, continues: true, runs_on, wordings: [d; 3] },
       ])
     }
   }
