@@ -70,6 +70,25 @@ pub spec fn adds_none_awaiting(before: [Entry], after: [Entry]) -> Bool {
   every entry in after { entry.ending is not :awaiting(_) or before.has(entry) }
 }
 
+// Its parts have an arrow on both sides of each join, and it isn't taken to begin at an arrow.
+pub spec fn Entry.follows_arrows(self) -> Bool {
+  @parts.size > 0
+    and (every at in 1..@parts.size { @parts[at - 1].line.runs_on and @parts[at].line.continues })
+    and (@beginning is :found) == not @continues()
+}
+
+// Nor is it taken to end at one.
+pub spec fn Entry.is_closed(self) -> Bool {
+  @follows_arrows() and (@ending is :found) == not @runs_on()
+}
+
+pub spec fn Carry.keeps_to_arrows(self, entries: [Entry]) -> Bool {
+  (every entry in entries { entry.is_closed() })
+    and if @unfinished is some(open) {
+      open.follows_arrows() and open.runs_on() and open.ending is :found
+    }
+}
+
 spec fn is_whole(text: Str) -> Bool { not text.ends_with("=") and not text.ends_with("-") }
 
 // Where the first cell that an entry fills is written whole, that's its day, month or year.
@@ -111,6 +130,7 @@ pub fn Carry.read_page(edit self, page: PageNumber, lines: [Line], edit entries:
   claim if (old self).keeps_whole(old entries) { @keeps_whole(entries) }
   claim if (old self).keeps_whole(old entries) { adds_none_awaiting(old entries, entries) }
   claim if (old self).keeps_first_dates(old entries) { @keeps_first_dates(entries) }
+  claim if (old self).keeps_to_arrows(old entries) { @keeps_to_arrows(entries) }
 
   for line in lines { @read_line(page, line, edit entries) }
 }
@@ -127,6 +147,7 @@ fn Carry.read_line(edit self, page: PageNumber, line: Line, edit entries: List<E
   claim if (old self).keeps_whole(old entries) { @keeps_whole(entries) }
   claim if (old self).keeps_whole(old entries) { adds_none_awaiting(old entries, entries) }
   claim if (old self).keeps_first_dates(old entries) { @keeps_first_dates(entries) }
+  claim if (old self).keeps_to_arrows(old entries) { @keeps_to_arrows(entries) }
 
   // A line joins the entry before it exactly when there's an arrow on both sides.
   claim @last_entry(entries) is some(entry)

@@ -26,6 +26,9 @@ pub fn entries(pages: [FinishedPage], page_count: PageNumber) -> List<Entry> {
   // Parts whose arrows meet are one entry, unless a page between them is missing.
   claim has_none_divided(result) and awaits_only_missing(result, pages, page_count)
 
+  // Lines are never joined without an arrow on both sides, and an arrow with no partner is noted.
+  claim every entry in result { entry.is_closed() }
+
   // No later part replaces or adds to a date that an entry began with.
   claim every entry in result { entry.has_first_dates() }
 
@@ -39,7 +42,7 @@ pub fn entries(pages: [FinishedPage], page_count: PageNumber) -> List<Entry> {
     invariant carry.parts_read(found) == all_parts(pages[..at])
     invariant follows_on(pages, at) or carry.unfinished is none
     invariant has_none_divided(found) and (at == pages.size or carry.keeps_whole(found))
-    invariant carry.keeps_first_dates(found)
+    invariant carry.keeps_first_dates(found) and carry.keeps_to_arrows(found)
 
     if not follows_on(pages, at) { carry = Carry.fresh(page.number) }
     carry.read_page(page.number, page.lines, edit found)
