@@ -1,4 +1,5 @@
 // Reads lines in book order, filling in ditto marks and putting split entries together.
+import ./rules { Given, History, joined, reading }
 import ./transcription { Cell, Line, column_count, date_column_count }
 
 pub type PageNumber = Int where it >= 1
@@ -115,6 +116,30 @@ pub spec fn Carry.keeps_first_dates(self, entries: [Entry]) -> Bool {
     and if @unfinished is some(open) { open.has_first_dates() }
 }
 
+// This is what the rules carry to the line after `history`.
+pub spec fn Carry.follows(self, history: History) -> Bool {
+  (every column in 0..column_count { reading(@above[column]) == history.above(column) })
+    and match history {
+      :nothing => @missing is none and @unfinished is none
+      :gap(_, _, last) => @missing == last and @unfinished is none
+      :entry(before, parts) => @missing is none and match @unfinished {
+        some(open) =>
+          open.runs_on() and open.ending is :found and before.is_followed_by(open, parts)
+        none => not rules.runs_on(parts)
+      }
+    }
+}
+
+// And `entries` are those that have ended by then.
+pub spec fn Carry.has_read(self, history: History, entries: [Entry]) -> Bool {
+  @follows(history)
+    and if @unfinished is not none and history is :entry(before, _) {
+      before.is_listed_by(entries, :unmatched)
+    } else {
+      history.is_listed_by(entries, :unmatched)
+    }
+}
+
 // Returns what's known at the top of a page without the page before it.
 pub fn Carry.fresh(page: PageNumber) -> Carry {
   claim result.unfinished is none
@@ -131,8 +156,21 @@ pub fn Carry.read_page(edit self, page: PageNumber, lines: [Line], edit entries:
   claim if (old self).keeps_whole(old entries) { adds_none_awaiting(old entries, entries) }
   claim if (old self).keeps_first_dates(old entries) { @keeps_first_dates(entries) }
   claim if (old self).keeps_to_arrows(old entries) { @keeps_to_arrows(entries) }
+  claim every history: History {
+    if (old self).has_read(history, old entries) {
+      @has_read(history.with_lines(page, lines), entries)
+    }
+  }
 
-  for line in lines { @read_line(page, line, edit entries) }
+  for at, line in lines {
+    invariant every history: History {
+      if (old self).has_read(history, old entries) {
+        @has_read(history.with_lines(page, lines[..at]), entries)
+      }
+    }
+
+    @read_line(page, line, edit entries)
+  }
 }
 
 // Adds the entry that runs on, if there is one, because the rest of it isn't there to be read.
@@ -148,6 +186,15 @@ fn Carry.read_line(edit self, page: PageNumber, line: Line, edit entries: List<E
   claim if (old self).keeps_whole(old entries) { adds_none_awaiting(old entries, entries) }
   claim if (old self).keeps_first_dates(old entries) { @keeps_first_dates(entries) }
   claim if (old self).keeps_to_arrows(old entries) { @keeps_to_arrows(entries) }
+  claim every history: History {
+    if (old self).follows(history) { @follows(history.with_part(Part { page, line })) }
+  }
+
+  claim every history: History {
+    if (old self).has_read(history, old entries) {
+      @has_read(history.with_part(Part { page, line }), entries)
+    }
+  }
 
   // A line joins the entry before it exactly when there's an arrow on both sides.
   claim @last_entry(entries) is some(entry)
@@ -200,23 +247,31 @@ fn Carry.read_line(edit self, page: PageNumber, line: Line, edit entries: List<E
   }
 
   if not line.continues { @cut_off(:unmatched, edit entries) }
+  prove every history: History {
+    if (old self).has_read(history, old entries) {
+      history.with_part(Part { page, line }) is :entry(before, _)
+        and before.is_listed_by(entries, :unmatched)
+    }
+  }
 
   var entry = @unfinished.take() else new_entry(line.continues, @missing)
   entry.parts.push(Part { page, line })
   for column in 0..column_count {
-    cell = line.cells[column]
-    if column < date_column_count and entry.values[column] is :known(own) {
-      // Clerks often write the date again at the head of a page. That's for the lines below.
-      :written(text) = cell else continue
-      if is_broken(own) { entry.values[column] = :known(rejoined(own, text)) }
-      @above[column] = match @above[column] {
-        :known(last) if is_broken(last) => :known(rejoined(last, text))
-        else => :known(text)
-      }
-    } else {
-      value = filled_in(entry.values[column], cell, @above[column])
-      if value is not :empty { @above[column] = value }
-      entry.values[column] = value
+    read_cell(column, line.cells[column], edit entry.values[column], edit @above[column])
+  }
+
+  prove every history: History {
+    if (old self).follows(history) {
+      history.with_part(Part { page, line }) is :entry(before, parts)
+        and before.is_followed_by(entry, parts)
+        and entry.ending is :found
+        and rules.runs_on(parts) == line.runs_on
+    }
+  }
+
+  prove every history: History {
+    if (old self).has_read(history, old entries) and not line.runs_on {
+      history.with_part(Part { page, line }).is_listed_by(entries + [entry], :unmatched)
     }
   }
 
@@ -247,6 +302,28 @@ fn new_entry(continues: Bool, missing: PageNumber?) -> Entry {
   Entry { parts: [], values: [Value.empty; column_count], beginning }
 }
 
+// Takes an entry's next cell into its `value`, and into what's `above` for the lines below.
+fn read_cell(column: Int, cell: Cell, edit value: Value, edit above: Value) {
+  claim every given: Given {
+    if given.is_possible(column) and given.is_held_in(old value, old above) {
+      given.with_cell(cell, column).is_held_in(value, above)
+    }
+  }
+
+  if column < date_column_count and value is :known(own) {
+    // Clerks often write the date again at the head of a page. That's for the lines below.
+    :written(text) = cell else return
+    if is_broken(own) { value = :known(rejoined(own, text)) }
+    above = match above {
+      :known(last) if is_broken(last) => :known(rejoined(last, text))
+      else => :known(text)
+    }
+  } else {
+    value = filled_in(value, cell, above)
+    if value is not :empty { above = copy value }
+  }
+}
+
 // Returns an entry's value in a column, given what its earlier parts had there and its next cell.
 // Once an entry has a value, this is only for its place, whose name may be of several words.
 fn filled_in(so_far: Value, cell: Cell, above: Value) -> Value {
@@ -263,6 +340,8 @@ fn is_broken(text: Str) -> Bool { text.ends_with("=") or text.ends_with("-") }
 // Joins text that a page break divided. Clerks marked a broken word with "=", and a hyphen belongs
 // to the name.
 pub fn rejoined(start: Str, rest: Str) -> Text {
+  claim result == joined(start, rest)
+
   if start.is_empty() or rest.is_empty() or start.ends_with("-") { return "{start}{rest}" }
   if start.strip_suffix("=") is some(stem) { return "{stem}{rest}" }
   "{start} {rest}"

@@ -1,6 +1,7 @@
 // Puts the finished pages of a book together as a list of entries.
 import ./carry { Carry, Entry, PageNumber, Part, has_none_divided, parts_of, parts_on }
 import ./join { FinishedPage, follows_on }
+import ./rules { history, is_index_of, last_number }
 
 spec fn all_parts(pages: [FinishedPage]) -> [Part] {
   pages.flat_map(page => parts_on(page.number, page.lines))
@@ -19,6 +20,9 @@ spec fn awaits_only_missing(found: [Entry], pages: [FinishedPage], page_count: I
 pub fn entries(pages: [FinishedPage], page_count: PageNumber) -> List<Entry> {
   require every at in 0..pages.size { pages[at].number <= page_count }
   require every at in 1..pages.size { pages[at - 1].number < pages[at].number }
+
+  // Each entry has the parts, the values and the edges that the rules give it.
+  claim is_index_of(result, pages, page_count)
 
   // Every line of every finished page is in exactly one entry, in order.
   claim parts_of(result) == all_parts(pages)
@@ -43,6 +47,11 @@ pub fn entries(pages: [FinishedPage], page_count: PageNumber) -> List<Entry> {
     invariant follows_on(pages, at) or carry.unfinished is none
     invariant has_none_divided(found) and (at == pages.size or carry.keeps_whole(found))
     invariant carry.keeps_first_dates(found) and carry.keeps_to_arrows(found)
+    invariant if follows_on(pages, at) {
+      carry.has_read(history(pages[..at]), found)
+    } else {
+      is_index_of(found, pages[..at], page_count)
+    }
 
     if not follows_on(pages, at) { carry = Carry.fresh(page.number) }
     carry.read_page(page.number, page.lines, edit found)
