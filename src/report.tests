@@ -96,14 +96,16 @@ test "a question mark that a volunteer types is a value like any other" {
 expect index_of(["", ""]) == "0 finished, 0 unfinished. Pages missing: 1-2.\n"
 expect missing_ranges([Int.max_value()], Int.max_value()) == ["1-9223372036854775806"]
 
-fn expect_as_model(book: [Draft?]) {
+fn printed_for(book: [Draft?]) -> Text {
   var sources = List<Text>()
   for at, slot in book {
     sources.push(slot.map(draft => draft.source(at + 1)) else "")
   }
 
-  expect index_of(sources.map(source => source[..])) == model.index(book)
+  index_of(sources.map(source => source[..]))
 }
+
+fn expect_as_model(book: [Draft?]) { expect printed_for(book) == model.index(book) }
 
 test "any book matches the model" (first_page: Draft?, others: List<Draft?>) {
   expect_as_model([first_page] + others)
@@ -151,5 +153,15 @@ test "every way to word an entry of four parts matches the model" {
         Draft { rows, continues: true, runs_on, wordings: [d; 3] },
       ])
     }
+  }
+}
+
+test "an entry that's listed as finished doesn't change as the other pages come" (
+  pages: [(Draft, Bool); 5],
+) {
+  early = printed_for(pages.map(((draft, is_in)) => if is_in { some(draft) } else { none }))
+  complete = printed_for(pages.map(((draft, _)) => some(draft)))
+  for line in early.cut_text("Unfinished:").0.lines() {
+    if line.contains("|") { expect complete.cut_text("Unfinished:").0.lines().has(line) }
   }
 }

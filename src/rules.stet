@@ -161,7 +161,11 @@ pub spec fn joined(start: [u8], rest: [u8]) -> [u8] {
 }
 
 pub spec fn is_index_of(entries: [Entry], pages: [FinishedPage], page_count: PageNumber) -> Bool {
+  history(pages).is_listed_by(entries, last_cut(pages, page_count))
+}
+
+// The ending of an entry that runs on from the last finished page.
+pub spec fn last_cut(pages: [FinishedPage], page_count: PageNumber) -> Edge {
   last = last_number(pages)
-  history(pages)
-    .is_listed_by(entries, if 0 <= last < page_count { :awaiting(last + 1) } else { :unmatched })
+  if 0 <= last < page_count { :awaiting(last + 1) } else { :unmatched }
 }
