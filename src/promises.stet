@@ -1,11 +1,11 @@
 // What must never happen to the index, said without the rules of how it's made.
-part lemmas/same_index
+part lemmas/same_index, lemmas/sources
 
-import ./carry { Edge, Entry, PageNumber }
+import ./carry { Edge, Entry, PageNumber, Part, parts_of }
 import ./index { entries }
 import ./join { FinishedPage }
-import ./rules { History, history, is_index_of, last_cut, last_number }
-import ./transcription { Line, column_count }
+import ./rules { History, Reading, given, history, is_index_of, last_cut, last_number }
+import ./transcription { Line, column_count, date_column_count }
 
 spec fn is_book(pages: [FinishedPage], page_count: PageNumber) -> Bool {
   (every at in 0..pages.size { pages[at].number <= page_count })
@@ -45,4 +45,65 @@ pub proof fn nothing_crosses_a_gap(pages: [FinishedPage], at: Int, page_count: P
     entries(pages, page_count),
     page_count,
   )
+}
+
+// A line after page `missing` writes in this column. If that's a date, `text` is all that it
+// writes, unless it's marked as broken, and then `text` begins with it.
+spec fn has_source(parts: [Part], missing: Int, column: Int, text: [u8]) -> Bool {
+  any part in parts { part.page > missing and is_source(part, column, text) }
+}
+
+spec fn is_source(part: Part, column: Int, text: [u8]) -> Bool {
+  part.line.cells.get(column) is some(:written(cell))
+    and (column >= date_column_count
+      or text == cell.bytes
+      or (cell.bytes.last() is some('=' | '-')
+        and text.size >= cell.size
+        and text.starts_with(cell.bytes[..cell.size - 1])))
+}
+
+// Every value was written in its entry or above it, and since the last missing page. No date is two
+// values run together, unless the first was broken. `missing` is any missing page before it, or 0.
+pub proof fn values_have_a_source(
+  pages: [FinishedPage],
+  page_count: PageNumber,
+  at: Int,
+  column: Int,
+  missing: Int,
+) {
+  require is_book(pages, page_count), 0 <= column < column_count
+  require missing >= 0, every page in pages { page.number != missing }
+
+  claim if entries(pages, page_count) returns found
+      and found.get(at) is some(entry)
+      and entry.parts.last() is some(last)
+      and last.page > missing
+      and entry.values[column] is :known(text) {
+    has_source(parts_of(found[..at + 1]), missing, column, text.bytes)
+  }
+
+  history_is_cut(pages, missing)
+  entry_has_source(
+    history(pages),
+    entries(pages, page_count),
+    last_cut(pages, page_count),
+    at,
+    column,
+    missing,
+  )
+}
+
+// A ditto mark that can't be filled in is never passed off as an empty cell.
+pub proof fn no_cell_is_dropped(pages: [FinishedPage], page_count: PageNumber, column: Int) {
+  require is_book(pages, page_count), 0 <= column < column_count
+
+  claim every entry in entries(pages, page_count) { keeps_cells(entry, column) }
+
+  cells_are_kept(history(pages), entries(pages, page_count), last_cut(pages, page_count), column)
+}
+
+spec fn keeps_cells(entry: Entry, column: Int) -> Bool {
+  if entry.values.get(column) is some(:empty) {
+    every part in entry.parts { part.line.cells.get(column) is some(:empty) }
+  }
 }

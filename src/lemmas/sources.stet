@@ -1,0 +1,160 @@
+// The inductions behind the promises about where a value comes from.
+part of promises
+
+spec fn is_past(book: History, missing: Int) -> Bool {
+  if book is :entry(_, parts) { parts.last() is some(last) and last.page > missing }
+}
+
+// Looking back from after the missing page, there's a gap before any line from before it.
+spec fn is_cut(book: History, missing: Int) -> Bool {
+  match book {
+    :nothing => true
+    :gap(before, _, _) => is_cut(before, missing)
+    :entry(before, parts) => is_cut(before, missing)
+      and if is_past(book, missing) {
+        is_past(before, missing) and every part in parts { part.page > missing }
+      }
+  }
+}
+
+proof fn lines_keep_cut(book: History, page: PageNumber, lines: [Line], missing: Int) {
+  require is_cut(book, missing), page <= missing or is_past(book, missing)
+
+  claim is_cut(book.with_lines(page, lines), missing)
+  claim page <= missing or is_past(book.with_lines(page, lines), missing)
+
+  if lines.size > 0 { lines_keep_cut(book, page, lines[..lines.size - 1], missing) }
+}
+
+proof fn history_is_cut(pages: [FinishedPage], missing: Int) {
+  require every page in pages { page.number != missing }
+
+  claim is_cut(history(pages), missing)
+  claim last_number(pages) < missing or is_past(history(pages), missing)
+
+  if pages.last() is some(last) {
+    earlier = pages[..pages.size - 1]
+    history_is_cut(earlier, missing)
+    lines_keep_cut(
+      history(earlier).with_gap(last_number(earlier), last.number),
+      last.number,
+      last.lines,
+      missing,
+    )
+  }
+}
+
+spec fn is_sourced(value: Reading, read: [Part], missing: Int, column: Int) -> Bool {
+  if value is :known(text) { has_source(read, missing, column, text) }
+}
+
+proof fn given_has_source(
+  read: [Part],
+  parts: [Part],
+  beginning: Edge,
+  above: Reading,
+  column: Int,
+  missing: Int,
+) {
+  require is_sourced(above, read, missing, column)
+  require every part in parts { part.page > missing and read.has(part) }
+
+  claim is_sourced(given(parts, column, beginning, above).own(), read, missing, column)
+  claim is_sourced(given(parts, column, beginning, above).below(), read, missing, column)
+
+  if parts.last() is some(last) {
+    given_has_source(read, parts[..parts.size - 1], beginning, above, column, missing)
+    if last.line.cells.get(column) is some(:written(rest)) {
+      prove is_source(last, column, rest.bytes)
+      prove has_source(read, missing, column, rest.bytes)
+      if given(parts[..parts.size - 1], column, beginning, above).below() is :known(start) {
+        joined_has_source(read, start, rest.bytes, column, missing)
+      }
+    }
+  }
+}
+
+proof fn joined_has_source(read: [Part], start: [u8], rest: [u8], column: Int, missing: Int) {
+  require has_source(read, missing, column, start)
+
+  claim if column >= date_column_count or start.last() is some('=' | '-') {
+    has_source(read, missing, column, rules.joined(start, rest))
+  }
+}
+
+proof fn last_has_source(book: History, found: [Entry], cut: Edge, column: Int, missing: Int) {
+  require book.is_listed_by(found, cut), is_cut(book, missing), is_past(book, missing)
+
+  claim is_sourced(book.above(column), parts_of(found), missing, column)
+  claim if book is :entry(before, parts) {
+    is_sourced(before.given(parts, column).own(), parts_of(found), missing, column)
+  }
+
+  if book is :entry(before, parts) {
+    earlier = found[..found.size - 1]
+    last_has_source(before, earlier, :unmatched, column, missing)
+    prove parts_of(found) == parts_of(earlier) + parts
+    given_has_source(
+      parts_of(found),
+      parts,
+      before.beginning(parts),
+      before.above(column),
+      column,
+      missing,
+    )
+  }
+}
+
+proof fn entry_has_source(
+  book: History,
+  found: [Entry],
+  cut: Edge,
+  at: Int,
+  column: Int,
+  missing: Int,
+) {
+  require book.is_listed_by(found, cut), is_cut(book, missing), 0 <= column < column_count
+
+  claim if found.get(at) is some(entry)
+      and entry.parts.last() is some(last)
+      and last.page > missing
+      and entry.values[column] is :known(text) {
+    has_source(parts_of(found[..at + 1]), missing, column, text.bytes)
+  }
+
+  match book {
+    :nothing => {}
+    :gap(before, first, _) => entry_has_source(before, found, :awaiting(first), at, column, missing)
+    :entry(before, _) => {
+      entry_has_source(before, found[..found.size - 1], :unmatched, at, column, missing)
+      if is_past(book, missing) { last_has_source(book, found, cut, column, missing) }
+    }
+  }
+}
+
+proof fn given_keeps_cells(parts: [Part], beginning: Edge, above: Reading, column: Int) {
+  require above is not :empty, 0 <= column < column_count
+
+  claim if given(parts, column, beginning, above).values.is_empty() {
+    every part in parts { part.line.cells[column] is :empty }
+  }
+
+  if parts.size > 0 {
+    given_keeps_cells(parts[..parts.size - 1], beginning, above, column)
+  }
+}
+
+proof fn cells_are_kept(book: History, found: [Entry], cut: Edge, column: Int) {
+  require book.is_listed_by(found, cut), 0 <= column < column_count
+
+  claim every entry in found { keeps_cells(entry, column) }
+
+  match book {
+    :nothing => {}
+    :gap(before, first, _) => cells_are_kept(before, found, :awaiting(first), column)
+    :entry(before, parts) => {
+      cells_are_kept(before, found[..found.size - 1], :unmatched, column)
+      given_keeps_cells(parts, before.beginning(parts), before.above(column), column)
+    }
+  }
+}
