@@ -130,6 +130,19 @@ pub spec fn Carry.follows(self, history: History) -> Bool {
     }
 }
 
+// The rules leave no choice in what's carried.
+pub proof fn one_carry_follows(a: Carry, b: Carry, history: History) {
+  require a.follows(history), b.follows(history)
+
+  claim a == b
+
+  prove every column in 0..column_count { a.above[column] == b.above[column] }
+
+  if a.unfinished is some(first) and b.unfinished is some(second) {
+    prove every column in 0..column_count { first.values[column] == second.values[column] }
+  }
+}
+
 // And `entries` are those that have ended by then.
 pub spec fn Carry.has_read(self, history: History, entries: [Entry]) -> Bool {
   @follows(history)
@@ -157,12 +170,20 @@ pub fn Carry.read_page(edit self, page: PageNumber, lines: [Line], edit entries:
   claim if (old self).keeps_first_dates(old entries) { @keeps_first_dates(entries) }
   claim if (old self).keeps_to_arrows(old entries) { @keeps_to_arrows(entries) }
   claim every history: History {
+    if (old self).follows(history) { @follows(history.with_lines(page, lines)) }
+  }
+
+  claim every history: History {
     if (old self).has_read(history, old entries) {
       @has_read(history.with_lines(page, lines), entries)
     }
   }
 
   for at, line in lines {
+    invariant every history: History {
+      if (old self).follows(history) { @follows(history.with_lines(page, lines[..at])) }
+    }
+
     invariant every history: History {
       if (old self).has_read(history, old entries) {
         @has_read(history.with_lines(page, lines[..at]), entries)

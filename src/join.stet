@@ -1,7 +1,8 @@
 // A join records what crosses the break between two finished pages. It's known by the number of
 // the page on its left.
 import json { Json }
-import ./carry { Carry, Entry, PageNumber }
+import ./carry { Carry, Entry, PageNumber, one_carry_follows }
+import ./rules { History, history }
 import ./transcription { Line }
 
 pub data FinishedPage { number: PageNumber, revision: Int, lines: List<Line> }
@@ -21,6 +22,14 @@ pub fn Join.agrees_with(self, saved: Join?) -> Bool {
 
 // Returns the join that's due between two pages. `arriving` is what was carried to the left one.
 pub fn between(arriving: Carry, left: FinishedPage, right: FinishedPage) -> Join {
+  claim result.left_revision == left.revision and result.right_revision == right.revision
+  claim result.has_current_rules()
+  claim every before: History {
+    if arriving.follows(before) {
+      result.carried.follows(before.with_lines(left.number, left.lines))
+    }
+  }
+
   carried = across(arriving, left)
   Join {
     left_revision: left.revision,
@@ -49,10 +58,38 @@ pub fn follows_on(pages: [FinishedPage], at: Int) -> Bool {
   0 < at < pages.size and pages[at - 1].number == pages[at].number - 1
 }
 
+// Both sides of the break before `pages[at]` are finished, and no join is saved for it that's for
+// their revisions and carries what the rules do.
+spec fn is_open(pages: [FinishedPage], at: Int, saved: Map<PageNumber, Join>) -> Bool {
+  0 < at < pages.size
+    and pages[at - 1].number + 1 == pages[at].number
+    and not (saved.get(pages[at - 1].number) is some(join)
+      and join.left_revision == pages[at - 1].revision
+      and join.right_revision == pages[at].revision
+      and join.carried.follows(history(pages[..at])))
+}
+
+spec fn open_breaks(pages: [FinishedPage], count: Int, saved: Map<PageNumber, Join>) -> [Int] {
+  range_list(0, count)
+    .filter(at => is_open(pages, at, saved))
+    .map(at => pages.get(at - 1)?.number else 0)
+}
+
 // Returns the breaks with both sides finished whose join is missing or out of date, in order.
 pub fn open_joins(pages: [FinishedPage], saved: Map<PageNumber, Join>) -> List<PageNumber> {
+  require every at in 1..pages.size { pages[at - 1].number < pages[at].number }
+
+  claim result.map(left => Int(left)) == open_breaks(pages, pages.size, saved)
+
   var open = List<PageNumber>(), carry = Carry.fresh(1)
   for at, right in pages {
+    invariant open.map(left => Int(left)) == open_breaks(pages, at, saved)
+    invariant if at > 0 {
+      carry.follows(
+        history(pages[..at - 1]).with_gap(rules.last_number(pages[..at - 1]), pages[at - 1].number)
+      )
+    }
+
     if not follows_on(pages, at) {
       carry = Carry.fresh(right.number)
       continue
@@ -60,6 +97,13 @@ pub fn open_joins(pages: [FinishedPage], saved: Map<PageNumber, Join>) -> List<P
 
     left = pages[at - 1]
     due = between(carry, left, right)
+    prove due.carried.follows(history(pages[..at]))
+    prove due.agrees_with(saved.get(left.number)) != is_open(pages, at, saved) by {
+      if saved.get(left.number) is some(join) and join.carried.follows(history(pages[..at])) {
+        one_carry_follows(join.carried, due.carried, history(pages[..at]))
+      }
+    }
+
     if not due.agrees_with(saved.get(left.number)) { open.push(left.number) }
     carry = due.carried
   }

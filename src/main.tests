@@ -415,6 +415,20 @@ test "a book whose start was interrupted can be started again" with scenarios {
 
 type SmallBookPage = Int where 1 <= it <= 5
 
+// A submission reports the joins on both sides of its page, and all that it reports is right.
+fn expect_joins_as_model(printed: Str, number: Int, book: [Draft?]) {
+  var due = List<Text>()
+  for left in 1..book.size {
+    if book[left - 1] is none or book[left] is none { continue }
+    report = "pages {left} and {left + 1}, carrying {model.carried(book[..left])}"
+    if number == left or number == left + 1 { expect printed.count("{report}\n") == 1 }
+    due += ["Joined {report}", "Rejoined {report}"]
+  }
+
+  for line in model.index(book).lines() { due.push("  {line}") }
+  for line in printed.lines()[1..] { expect due.has(line) }
+}
+
 // The model only sees each page's last text, so the order and the earlier texts can't matter.
 test "any order of submissions and corrections gives the model's index" (
   steps: List<(SmallBookPage, Draft)>,
@@ -423,8 +437,8 @@ test "any order of submissions and corrections gives the model's index" (
   with_book(5, () => {
     var latest = List<Draft?>.filled(5, none)
     for (number, draft) in steps {
-      _ = submit(number, draft.source(number))
       latest[number - 1] = draft
+      expect_joins_as_model(submit(number, draft.source(number)), number, latest)
     }
 
     expect not output_of("status b").contains("open")

@@ -184,6 +184,14 @@ fn entry_lines(book: [Draft?]) -> (List<Text>, List<Text>) {
   (finished, unfinished)
 }
 
+// Returns what ditto marks would get after these pages, as a join prints it.
+pub fn carried(book: [Draft?]) -> Text {
+  items = items_of(book)
+  cells =
+    [0, 1, 2, 3].map(column => if look_back(items, column) is :text(text) { text } else { "?" })
+  "{cells[..3].join(" ")} | {cells[3]}"
+}
+
 fn missing_pages(book: [Draft?]) -> Text {
   var ranges = List<Text>(), pages_before = 0
   for run in book.chunks_by(slot => slot is none) {
