@@ -1,14 +1,52 @@
 // The text that the commands print.
 import ./book { Stitch, Survey }
-import ./carry { Entry, PageNumber, Value, rejoined }
+import ./carry { Entry, PageNumber, Part, Value, rejoined }
 import ./page { Page }
+import ./rules { joined }
 import ./transcription { Column }
+
+spec fn is_finished(entry: Entry) -> Bool {
+  entry.beginning is :found
+    and entry.ending is :found
+    and every value in entry.values { value is :empty | :known(_) }
+}
+
+spec fn finished_in(entries: [Entry]) -> [Entry] { entries.filter(entry => is_finished(entry)) }
+
+spec fn unfinished_in(entries: [Entry]) -> [Entry] {
+  entries.filter(entry => not is_finished(entry))
+}
+
+spec fn are_lines_of(lines: [Text], entries: [Entry]) -> Bool {
+  lines.size == entries.size and lines.join("") == lines_of(entries)
+}
+
+spec fn lines_of(entries: [Entry]) -> [u8] {
+  entries.flat_map(entry => entry_line(entry).bytes + "\n".bytes)
+}
+
+// The index up to its list of missing pages.
+spec fn listing(finished: [Entry], unfinished: [Entry]) -> [u8] {
+  (if finished.is_empty() { "".bytes } else { lines_of(finished) + "\n".bytes })
+    + (if unfinished.is_empty() {
+      "".bytes
+    } else {
+      "Unfinished:\n".bytes + lines_of(unfinished) + "\n".bytes
+    })
+    + "{finished.size} finished, {unfinished.size} unfinished. ".bytes
+}
 
 // Lists the finished entries in book order, then the others with what each one lacks.
 // `finished_pages` is in order.
 pub fn index(entries: [Entry], finished_pages: [PageNumber], page_count: PageNumber) -> Text {
+  // Each entry is printed once, and is listed as finished exactly when it lacks nothing.
+  claim result.bytes.starts_with(listing(finished_in(entries), unfinished_in(entries)))
+
   var finished = List<Text>(), unfinished = List<Text>()
-  for entry in entries {
+  for at, entry in entries {
+    invariant are_lines_of(finished, finished_in(entries[..at]))
+    invariant are_lines_of(unfinished, unfinished_in(entries[..at]))
+
     (if lacks(entry).is_empty() { finished } else { unfinished }).push("{entry_line(entry)}\n")
   }
 
@@ -26,10 +64,23 @@ pub fn index(entries: [Entry], finished_pages: [PageNumber], page_count: PageNum
     }
 }
 
+spec fn text_of(parts: [Part]) -> [u8] {
+  last = parts.last() else return []
+  joined(text_of(parts[..parts.size - 1]), last.line.text.bytes)
+}
+
 fn entry_line(entry: Entry) -> Text {
+  // No part's text is left out.
+  claim result.bytes.contains(text_of(entry.parts))
+
   pages = page_range(entry.parts[0].page, entry.parts[entry.parts.size - 1].page)
   var text = ""
-  for part in entry.parts { text = rejoined(text, part.line.text) }
+  for at, part in entry.parts {
+    invariant text == text_of(entry.parts[..at])
+
+    text = rejoined(text, part.line.text)
+  }
+
   if entry.beginning is not :found { text = "-> {text}" }
   if entry.ending is not :found { text += " ->" }
 
@@ -53,6 +104,8 @@ fn value_text(value: Value) -> Text {
 
 // Returns what keeps an entry from being finished.
 fn lacks(entry: Entry) -> List<Text> {
+  claim result.is_empty() == is_finished(entry)
+
   var reasons = List<Text>()
   match entry.beginning {
     :found => {}
