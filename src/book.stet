@@ -237,9 +237,11 @@ fn Book.reread_before(self, number: PageNumber) -> Carry {
   carry
 }
 
-// A join that a power cut has torn counts as open.
+// A join that a power cut has torn counts as open, and so does one whose entry has no lines.
 fn Book.saved_join(self, left: PageNumber) -> Join? {
-  read_json<Join>(@folder, join_file(left)) catch Damaged(_) { none }
+  saved = try (read_json<Join>(@folder, join_file(left)) catch Damaged(_) { none })
+  if saved.carried.unfinished is some(entry) and entry.parts.is_empty() { return none }
+  saved
 }
 
 fn Book.saved_joins(self, pages: [FinishedPage]) -> Map<PageNumber, Join> {

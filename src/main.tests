@@ -446,6 +446,36 @@ test "any order of submissions and corrections gives the model's index" (
   })
 }
 
+test "whatever a saved join holds, the next page is saved and the index is right" (
+  pages: [Draft; 3],
+  saved: Join,
+  rules: SmallBookPage,
+) with scenarios {
+  set_time_limit(120s)
+  with_book(3, () => {
+    for number in 1..=2 { _ = submit(number, pages[number - 1].source(number)) }
+    write_file("b/joins/1.json", json.encode(Join { ..saved, rules }))
+    _ = submit(3, pages[2].source(3))
+    expect output_of("index b") == model.index(pages.map(draft => some(draft)))
+    expect not output_of("status b").contains("open")
+  })
+}
+
+test "a join whose entry has no parts is made again" with scenarios {
+  with_book(3, () => {
+    _ = submit(1, first_page)
+    _ = submit(2, "blank")
+    right = read_file("b/joins/1.json") else panic("the join was saved")
+    var saved = json.decode_saved<Join>(right)
+    if edit saved.carried.unfinished is some(entry) { entry.parts = [] }
+    write_file("b/joins/1.json", json.encode(saved))
+
+    expect submit(3, "2|Apr|1742|Ashby|Ann Cole").starts_with("Page 3 is saved.\n")
+    expect output_of("index b").contains("John, son of -> | no later page has its ending")
+    expect read_file("b/joins/1.json") == right
+  })
+}
+
 // A join as the first version saved it.
 data FirstJoin { left_revision: Int, right_revision: Int, carried: Carry }
 FirstJoin is Json
