@@ -42,6 +42,12 @@ pub table Mistake | message: Str {
 pub data Invalid { line_number: Int, mistake: Mistake }
 
 pub fn parse(source: Str) -> List<Line> {
+  // Only a blank page has fewer lines than were typed.
+  claim if succeeds {
+    content_rows(source) returns rows
+      and (result.size == rows.size or (rows.size == 1 and rows[0].text == blank_page))
+  }
+
   rows = content_rows(source)
   if rows.is_empty() { fail Invalid { line_number: 1, mistake: :no_entries } }
   if rows.size == 1 and rows[0].text == blank_page { return [] }

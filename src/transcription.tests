@@ -35,8 +35,66 @@ test "one line can be the middle of an entry" {
     == [Line { cells: [:empty, :empty, :empty, :empty], text: "", continues: true, runs_on: true }]
 }
 
+// Ordinary words that look like a ditto mark, a comment, an arrow or a blank page.
+table Word   | text: Str {
+  ditto_like | "Dover"
+  with_do    | "Vila do Conde"
+  numbered   | "No. #2"
+  bracketed  | "<Mary>"
+  hyphened   | "Stoke-"
+  with_arrow | "a -> b"
+  blank      | "blank"
+  accented   | "Zoë"
+}
+
+table Padding | text: Str {
+  absent      | ""
+  space       | " "
+  tab         | "\t"
+  no_break    | "\u{a0}"
+}
+
+type TypedCell = empty | ditto | written(Word)
+data TypedLine { cells: [TypedCell; 4], text: Word, padding: Padding, has_comment: Bool }
+
+test "a page reads back as it was typed" (
+  first: TypedLine,
+  others: List<TypedLine>,
+  continues: Bool,
+  runs_on: Bool,
+) {
+  var source = "", expected = List<Line>()
+  for at, typed in [first] + others {
+    var line = Line { cells: [Cell.empty; 4], text: typed.text.text }, fields = List<Str>()
+    for column, cell in typed.cells {
+      match cell {
+        :empty => fields.push("")
+        :ditto => {
+          fields.push("\"")
+          line.cells[column] = :ditto
+        }
+        :written(word) => {
+          fields.push(word.text)
+          line.cells[column] = :written(word.text)
+        }
+      }
+    }
+
+    fields.push(typed.text.text)
+    (line.continues, line.runs_on) = (continues and at == 0, runs_on and at == others.size)
+    pad = typed.padding.text
+    source += "{pad}{if line.continues { "->" } else { "" }}{pad}{fields.join("{pad}|{pad}")}"
+    source += "{pad}{if line.runs_on { "->" } else { "" }}{pad}\n"
+    if typed.has_comment { source += "{pad}# 1 | 2 | 3 | 4 | 5\n{pad}\n" }
+    expected.push(line)
+  }
+
+  expect parse(source) == expected
+}
+
 test "a mistake is reported with its line" {
   expect parse(each("", "\n", "# Later")) fails Invalid { line_number: 1, mistake: :no_entries }
+  expect parse("blank\n||||a") fails Invalid { line_number: 1, mistake: :not_blank }
   expect parse("||||a\nblank") fails Invalid { line_number: 2, mistake: :not_blank }
   expect parse("#\n|||a") fails Invalid { line_number: 2, mistake: :column_count }
   expect parse("|||||a") fails Invalid { line_number: 1, mistake: :column_count }
