@@ -72,7 +72,11 @@ test "a wrong book, page or name is refused" with scenarios {
       == failure(1, "that folder has no book in it (start one with init)")
     expect run_command("status c") == failure(3, "c: no such file or folder")
     expect run_command("claim b 0 --as Ann").exit_code == 2
-    expect run_command("claim b 1 --as=").exit_code == 2
+    for name in ["", "' Ann'", "'Ann '", "A\u{1b}nn"] {
+      result = run_command("claim b 1 --as={name}")
+      expect result.exit_code == 2 and result.stderr.contains("has to be printable")
+    }
+
     expect run_command("--help").stdout.contains("usage")
   })
 }
@@ -85,6 +89,34 @@ test "a damaged page is reported and not replaced, and stray files are ignored" 
     write_file("b/pages/1.json", "?")
     result = run_command(each("claim b 1 --as Ann", "status b"))
     expect result.exit_code == 3 and result.stderr.contains("b/pages/1.json is damaged")
+  })
+}
+
+test "a page whose saved text can't be read isn't taken for a missing one" with scenarios {
+  with_book(2, () => {
+    _ = submit(1, first_page)
+    saved = read_file("b/pages/1.json") else panic("the page was saved")
+    write_file("b/pages/1.json", saved.replace("|Mary", " Mary"))
+    damage = "b/pages/1.json is damaged: expected day | month | year | place | entry"
+    expect run_command(each("index b", "status b")) == failure(3, damage)
+
+    _ = output_of("claim b 2 --as Ann")
+    expect run_command("submit b 2 --as Ann", input: second_page)
+      == failure(3, "the page is saved, but not joined: {damage}")
+    expect output_of("show b 2") == second_page
+  })
+}
+
+test "a page that's being corrected keeps its old text in the index" with scenarios {
+  with_book(2, () => {
+    _ = submit(1, first_page)
+    _ = output_of("claim b 1 --as Bob")
+    expect submit(2, second_page).contains("Joined pages 1 and 2")
+    during = output_of("index b")
+    expect during.ends_with("3 finished, 0 unfinished. No pages missing.\n")
+
+    _ = output_of("release b 1 --as Bob")
+    expect output_of("index b") == during
   })
 }
 
@@ -121,6 +153,7 @@ test "only the holder can submit or correct a page, but a repeat is harmless" wi
     expect run_command("submit b 1 one --as Bob") == failure(1, "that page is claimed by Ann")
     expect output_of("submit b 1 one --as Ann") == "Page 1 is saved.\n"
     expect run_command("submit b 1 --as Ann", input: "blank") == unclaimed
+    expect run_command("submit b 1 one --as Bob") == unclaimed
     expect output_of("claim b --as Cy") == "Page 2 is yours.\n"
 
     _ = output_of("claim b 1 --as Bob")
@@ -304,6 +337,29 @@ test "two claims at once act as if one came after the other" (first: Claiming, s
   with_book(2, () => check_concurrent(first.arguments, second.arguments, reads: ["status b"]))
 }
 
+test "a claim with no page doesn't get one that was finished as it looked" with scenarios {
+  set_time_limit(120s)
+  with_book(2, () => {
+    operation = each(1..=60)
+    (claimed, rival) = sim.pause_at_file_operation(
+      operation,
+      1s,
+      () => output_of("claim b --as Cy"),
+      _ => run_command("claim b 1 --as Ann").exit_code == 0
+        and run_command("submit b 1 --as Ann", input: "blank").exit_code == 0,
+    )
+
+    if operation == 60 { expect rival is none }  // So no operation was left out.
+    expect claimed == "Page {if rival == true { 2 } else { 1 }} is yours.\n"
+  })
+}
+
+test "of two starts at once with different sizes, one is refused" with scenarios {
+  scenarios.run(main, autostart: false, () => {
+    check_concurrent("init b --pages 2", "init b --pages 3", reads: ["status b"])
+  })
+}
+
 // Ann holds page 2, Bob holds page 3, and Cy is correcting page 1. Page 4 is finished. One entry
 // runs from page 1 to page 3, and the place on page 4 comes from page 1.
 fn with_busy_book(scene: fn()) {
@@ -387,6 +443,56 @@ test "a reader sees the book before a correction or after it" with scenarios {
     reader = each("index b", "status b")
     (first, second) = each((reader, submissions[0][..]), (submissions[0][..], reader))
     check_concurrent(first, second, reads: ["status b", "index b"])
+  })
+}
+
+// Returns what `reader` prints before the changes and after each.
+fn views_of(reader: Str, changes: [Text]) -> List<Text> {
+  var views = List<Text>()
+  with_book_for_reader(() => {
+    views.push(output_of(reader))
+    for change in changes {
+      _ = output_of(change)
+      views.push(output_of(reader))
+    }
+  })
+
+  views
+}
+
+// All four pages are finished, and Ann is correcting pages 1 and 3.
+fn with_book_for_reader(scene: fn()) {
+  with_book(4, () => {
+    write_file("new", "||||new")
+    for number in 1..=4 { _ = submit(number, "||||old") }
+    for number in [1, 3] { _ = output_of("claim b {number} --as Ann") }
+    scene()
+  })
+}
+
+// A reader that didn't shut the others out would see the second change without the first.
+table Overtaking | reader: Str | first: Str                | second: Str {
+  corrections    | "index b"   | "submit b 1 new --as Ann" | "submit b 3 new --as Ann"
+  releases       | "status b"  | "release b 1 --as Ann"    | "release b 3 --as Ann"
+  claims         | "status b"  | "claim b 2 --as Bob"      | "claim b 4 --as Bob"
+}
+
+test "a reader sees the book at one instant" with scenarios {
+  set_time_limit(120s)
+  case = each(Overtaking.all)
+  changes: List<Text> = [case.first, case.second]
+  views = views_of(case.reader, changes)
+  with_book_for_reader(() => {
+    operation = each(1..=100)
+    (seen, changed) = sim.pause_at_file_operation(
+      operation,
+      1s,
+      () => output_of(case.reader),
+      _ => for change in changes { _ = output_of(change) },
+    )
+
+    if operation == 100 { expect changed is none }  // So no operation was left out.
+    expect views.has(seen)
   })
 }
 
