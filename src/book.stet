@@ -16,6 +16,7 @@ import ./carry { Carry, Entry, PageNumber }
 import ./index
 import ./join { FinishedPage, Join }
 import ./page { Name, Page }
+import ./rules { is_index_of }
 import ./transcription
 
 data Description { page_count: PageNumber }
@@ -105,6 +106,11 @@ pub fn Book.release(self, number: PageNumber, name: Name, force: Bool) {
 // The page is saved before its neighbors are looked at. So of two that finish together, at least
 // one sees the other, and the join's lock lets only one of them make it.
 pub fn Book.submit(self, number: PageNumber, name: Name, source: Str) -> List<Stitch> {
+  // Nobody is told that a page is saved until its file has been synced.
+  claim if succeeds or fails JoinsLeftOpen(_) {
+    any io.Folder.save(_, file, _, _, durable) returned _ { file == page_file(number) and durable }
+  }
+
   _ = transcription.parse(source)
   _shared = @lock("book", shared: true)
   @change_page(number, (edit page) => page.submit(name, source))
@@ -127,6 +133,13 @@ pub fn Book.source(self, number: PageNumber) -> Text {
 // Returns the entries, and the numbers of the finished pages. No other process is at work while
 // this holds the lock, so any open join was left by one that died, and this finishes it.
 pub fn Book.entries(self) -> (List<Entry>, List<PageNumber>) {
+  // The entries are those of the pages that were read, whatever the joins hold.
+  claim if succeeds {
+    any Book.finished_pages(_) returned read {
+      is_index_of(result.0, read, @page_count) and result.1 == read.map(page => page.number)
+    }
+  }
+
   _alone = @lock("book")
   pages = @finished_pages()
   for left in join.open_joins(pages, @saved_joins(pages)) {
@@ -149,6 +162,8 @@ pub fn Book.survey(self) -> Survey {
 }
 
 fn Book.finished_pages(self) -> List<FinishedPage> {
+  claim Book.saved_join never called
+
   @saved_numbers().filter_map(number => @finished_page(number))
 }
 
