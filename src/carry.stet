@@ -135,12 +135,6 @@ pub proof fn one_carry_follows(a: Carry, b: Carry, history: History) {
   require a.follows(history), b.follows(history)
 
   claim a == b
-
-  prove every column in 0..column_count { a.above[column] == b.above[column] }
-
-  if a.unfinished is some(first) and b.unfinished is some(second) {
-    prove every column in 0..column_count { first.values[column] == second.values[column] }
-  }
 }
 
 // And `entries` are those that have ended by then.
@@ -179,19 +173,7 @@ pub fn Carry.read_page(edit self, page: PageNumber, lines: [Line], edit entries:
     }
   }
 
-  for at, line in lines {
-    invariant every history: History {
-      if (old self).follows(history) { @follows(history.with_lines(page, lines[..at])) }
-    }
-
-    invariant every history: History {
-      if (old self).has_read(history, old entries) {
-        @has_read(history.with_lines(page, lines[..at]), entries)
-      }
-    }
-
-    @read_line(page, line, edit entries)
-  }
+  for line in lines { @read_line(page, line, edit entries) }
 }
 
 // Adds the entry that runs on, if there is one, because the rest of it isn't there to be read.

@@ -23,7 +23,6 @@ pub proof fn only_latest_lines_matter(
 
   claim entries(a, page_count) == entries(b, page_count)
 
-  same_history(a, b)
   one_index(entries(a, page_count), entries(b, page_count), history(a), last_cut(a, page_count))
 }
 
@@ -34,8 +33,6 @@ pub proof fn nothing_crosses_a_gap(pages: [FinishedPage], at: Int, page_count: P
 
   claim entries(pages, page_count)
     == entries(pages[..at], page_count) + entries(pages[at..], page_count)
-
-  prove pages == pages[..at] + pages[at..]
 
   sides_add_up(
     pages[..at],

@@ -1,15 +1,6 @@
 // The inductions behind the promises that compare two indexes.
 part of promises
 
-proof fn same_history(a: [FinishedPage], b: [FinishedPage]) {
-  require a.size == b.size
-  require every at in 0..a.size { a[at].number == b[at].number and a[at].lines == b[at].lines }
-
-  claim history(a) == history(b)
-
-  if a.size > 0 { same_history(a[..a.size - 1], b[..b.size - 1]) }
-}
-
 proof fn one_index(a: [Entry], b: [Entry], book: History, cut: Edge) {
   require book.is_listed_by(a, cut), book.is_listed_by(b, cut)
 
@@ -20,11 +11,6 @@ proof fn one_index(a: [Entry], b: [Entry], book: History, cut: Edge) {
     :gap(before, first, _) => one_index(a, b, before, :awaiting(first))
     :entry(before, _) => {
       one_index(a[..a.size - 1], b[..b.size - 1], before, :unmatched)
-      prove every column in 0..column_count {
-        a[a.size - 1].values[column] == b[b.size - 1].values[column]
-      }
-
-      prove a[a.size - 1] == b[b.size - 1]
     }
   }
 }
@@ -113,8 +99,6 @@ proof fn grafted_index(
       } by {
         grafted_above(earlier, first_missing, before, column)
       }
-
-      prove (a + b)[..a.size + b.size - 1] == a + b[..b.size - 1]
     }
   }
 }

@@ -64,21 +64,6 @@ proof fn given_has_source(
 
   if parts.last() is some(last) {
     given_has_source(read, parts[..parts.size - 1], beginning, above, column, missing)
-    if last.line.cells.get(column) is some(:written(rest)) {
-      prove is_source(last, column, rest.bytes)
-      prove has_source(read, missing, column, rest.bytes)
-      if given(parts[..parts.size - 1], column, beginning, above).below() is :known(start) {
-        joined_has_source(read, start, rest.bytes, column, missing)
-      }
-    }
-  }
-}
-
-proof fn joined_has_source(read: [Part], start: [u8], rest: [u8], column: Int, missing: Int) {
-  require has_source(read, missing, column, start)
-
-  claim if column >= date_column_count or start.last() is some('=' | '-') {
-    has_source(read, missing, column, rules.joined(start, rest))
   }
 }
 
@@ -93,7 +78,6 @@ proof fn last_has_source(book: History, found: [Entry], cut: Edge, column: Int, 
   if book is :entry(before, parts) {
     earlier = found[..found.size - 1]
     last_has_source(before, earlier, :unmatched, column, missing)
-    prove parts_of(found) == parts_of(earlier) + parts
     given_has_source(
       parts_of(found),
       parts,
