@@ -40,7 +40,9 @@ spec fn listing(finished: [Entry], unfinished: [Entry]) -> [u8] {
 // `finished_pages` is in order.
 pub fn index(entries: [Entry], finished_pages: [PageNumber], page_count: PageNumber) -> Text {
   // Each entry is printed once, and is listed as finished exactly when it lacks nothing.
-  claim result.bytes.starts_with(listing(finished_in(entries), unfinished_in(entries)))
+  claim result
+    == listing(finished_in(entries), unfinished_in(entries))
+      + missing_pages(finished_pages, page_count).bytes
 
   var finished = List<Text>(), unfinished = List<Text>()
   for at, entry in entries {
@@ -54,14 +56,13 @@ pub fn index(entries: [Entry], finished_pages: [PageNumber], page_count: PageNum
   if not finished.is_empty() { text += "\n" }
   if not unfinished.is_empty() { text += "Unfinished:\n{unfinished.join("")}\n" }
 
-  missing = missing_ranges(finished_pages, page_count)
   text += "{finished.size} finished, {unfinished.size} unfinished. "
-  text
-    + if missing.is_empty() {
-      "No pages missing.\n"
-    } else {
-      "Pages missing: {missing.join(", ")}.\n"
-    }
+  text + missing_pages(finished_pages, page_count)
+}
+
+fn missing_pages(finished_pages: [PageNumber], page_count: PageNumber) -> Text {
+  missing = missing_ranges(finished_pages, page_count)
+  if missing.is_empty() { "No pages missing.\n" } else { "Pages missing: {missing.join(", ")}.\n" }
 }
 
 spec fn text_of(parts: [Part]) -> [u8] {
