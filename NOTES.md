@@ -24,6 +24,8 @@ None.
   folder's permissions are the only access control.
 - The index is worked out from the pages' latest text. A saved join tells the next join what was
   carried, and tells the volunteer what was resolved, but a stale one never reaches the index.
+- While an earlier join is open, as after a crash, a submission may report a join with an old value
+  or a `?`. `index` makes both joins again.
 - Nothing is carried from a join that was saved under older rules. If such a join is wrong, `status`
   lists it as open until `index` or a submission makes it again.
 - Dates and places are kept as they're written. They aren't checked or sorted.

@@ -87,25 +87,47 @@ name. **So two spellings of a place run together:** `Oakley` and `Okeley` give `
 the ditto marks below. To mend that, correct the later page to have a ditto mark there.
 
 ## What's proved, and what's tested
-Proved, of the code that turns parsed pages into entries:
+Proved, of the entries that are made from the parsed pages (src/index.stet and src/promises.stet):
 - Every line of every finished page is in exactly one entry, in book order.
 - Two parts whose arrows meet are one entry, unless the first awaits a page that's really missing.
-  Lines are never joined without an arrow on both sides.
-- A page after a missing one is read with no date, place or entry from before the gap, and a column
-  stays unknown until a line writes in it.
-- Once an entry has a known day, month or year that isn't marked as broken, no later part replaces
-  it or adds to it.
+  Lines are never joined without an arrow on both sides, and an entry with an unpaired arrow is
+  marked as lacking its beginning or its ending.
+- Each entry's day, month, year and place are exactly what the rules above give, as src/rules.stet
+  defines them. That covers which value each ditto mark gets, broken values, places, and each `?`.
+- Nothing crosses a missing page: the entries on each side are the same as if the other side had
+  never been submitted. A value is known only if a line since that page writes in its column, and a
+  ditto mark that can't be filled in is never taken for an empty cell.
+- A known day, month or year is the whole of one written cell, or else begins with one that's marked
+  as broken.
+- The entries depend only on the lines of the pages that were read, and not on their revisions or on
+  the saved joins.
 
-Also proved, of a page's record: only its holder's submission changes it, nobody else can claim it
-or release it without force, and a submission succeeds only if the record then has its text.
+Proved, of the rest:
+- The index's text lists each entry once, with the joined text of all its parts. An entry is listed
+  and counted as finished exactly when it has both ends and no unknown value.
+- A join that's given the right values from the page before carries the right ones on, by the same
+  rules as the index. A break between finished pages counts as open exactly when its saved join is
+  missing, is for other revisions, or carries anything else.
+- Parsing gives as many lines as there are rows that aren't comments or empty, unless the page is
+  `blank`. Picking out those rows is only tested.
+- Of a page's record: only its holder's submission changes it, nobody else can claim it or release
+  it without force, and a submission succeeds only if the record then has its text.
+- A submission only counts as saved once that page's file has been saved with a sync.
+
+The proofs cover the calls that return, and stop at the files and at the commands that pass these
+results on. That the pages are passed to the index in book order is checked on every call.
 
 Only tested:
-- Parsing, printing, joining places and broken values, which value each ditto mark gets, and that a
-  later part leaves a `?` as it is. Generated books are compared with a model.
-- That the order of submissions and corrections doesn't affect the index.
-- That a book with an earlier version's joins gives the same answers as a new one.
-- The files, locks and joins: that each join is made once when pages finish together, and that a
-  kill, a power cut or a failing disk loses no saved page. These run on a simulated machine, and the
-  races and kills with real processes too.
+- What each typed line parses to. Generated pages have to read back as they were typed.
+- The rest of what's printed: an entry's pages, date and place, what it awaits, the missing pages,
+  and the joins that a submission reports. Generated books are compared with a model.
+- That the files hold each page's latest text, so that the order of submissions and corrections
+  doesn't affect the index, and that the saved joins get up to date.
+- That a finished entry doesn't change as the other pages come.
+- That a book with an earlier version's joins gives the same answers as a new one, and that a
+  damaged join never changes the index.
+- The locks: that each join is made once when pages finish together, that a reader sees the book at
+  one instant, and that a kill, a power cut or a failing disk loses no saved page. These run on a
+  simulated machine, and the racing submissions and kills with real processes too.
 
 Separate accounts and network file systems haven't been tried. The folder has to support flock.
