@@ -303,6 +303,44 @@ test "a join isn't trusted once the page before it is lost" with scenarios {
   })
 }
 
+// Page 1's place has been corrected by a command that was killed once it had made the first join.
+fn with_killed_correction(scene: fn()) {
+  with_book(4, () => {
+    for at, place in ["Okeley", "do", "do"] { _ = submit(at + 1, "9|Mar|1742|{place}|x") }
+    unreached = read_file("b/joins/2.json") else panic("the join was saved")
+    _ = submit(1, "9|Mar|1742|Oakley|x")
+    write_file("b/joins/2.json", unreached)
+    scene()
+  })
+}
+
+test "running a killed correction again finishes its joins" with scenarios {
+  with_killed_correction(() => {
+    expect output_of("submit b 1 --as Ann", input: "9|Mar|1742|Oakley|x")
+      == "Page 1 is saved.\nRejoined pages 2 and 3, carrying 9 Mar 1742 | Oakley\n"
+    expect not output_of("status b").contains("open")
+  })
+}
+
+test "the next volunteer isn't told a place that a killed correction replaced" with scenarios {
+  with_killed_correction(() => {
+    expect submit(4, "do|do|do|do|x") == """
+      Page 4 is saved.
+      Rejoined pages 2 and 3, carrying 9 Mar 1742 | Oakley
+      Joined pages 3 and 4, carrying 9 Mar 1742 | Oakley
+
+      """
+  })
+}
+
+test "a submission carries nothing from a page that has been lost" with scenarios {
+  with_book(4, () => {
+    for at, place in ["Oakley", "do", "do"] { _ = submit(at + 1, "9|Mar|1742|{place}|x") }
+    remove_file("b/pages/1.json")
+    expect submit(4, "do|do|do|do|x").ends_with("Joined pages 3 and 4, carrying 9 Mar 1742 | ?\n")
+  })
+}
+
 test "a date that an earlier version ran together in a saved join goes no further" with scenarios {
   with_book(4, () => {
     _ = submit(1, "9|Mar|1742|Oakley|John, son of ->")
