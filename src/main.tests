@@ -605,6 +605,69 @@ test "whatever a saved join holds, the next page is saved and the index is right
   })
 }
 
+// What a kill or a power cut may leave of a join, since joins aren't synced.
+type Leftover = latest | earlier | torn | absent
+
+test "whatever is left of the joins, a submission reports the right ones and leaves none open" (
+  earlier: [Draft; 5],
+  later: [Draft; 5],
+  leftovers: [Leftover; 4],
+  loses_first_page: Bool,
+  number: SmallBookPage,
+  draft: Draft,
+) with scenarios {
+  set_time_limit(120s)
+  with_book(5, () => {
+    for at, page in earlier { _ = submit(at + 1, page.source(at + 1)) }
+    files = [1, 2, 3, 4].map(left => "b/joins/{left}.json")
+    earlier_joins = files.map(file => read_file(file) else panic("the join was saved"))
+    for at, page in later { _ = submit(at + 1, page.source(at + 1)) }
+    for at, leftover in leftovers {
+      match leftover {
+        :latest => {}
+        :earlier => write_file(files[at], earlier_joins[at])
+        :torn => write_file(files[at], "")
+        :absent => remove_file(files[at])
+      }
+    }
+
+    var latest = later.map(page => some(page))
+    if loses_first_page {
+      remove_file("b/pages/1.json")
+      latest[0] = none
+    }
+
+    latest[number - 1] = draft
+    expect_joins_as_model(submit(number, draft.source(number)), number, latest)
+    expect not output_of("status b").contains("open")
+  })
+}
+
+test "wherever a correction is killed, the next submission finishes its joins" with scenarios {
+  set_time_limit(120s)
+  with_book(5, () => {
+    for at, place in ["Okeley", "do", "do", "do"] { _ = submit(at + 1, "|||{place}|x") }
+    write_file("page1", "|||Oakley|x")
+    write_file("page5", "|||do|x")
+    for number in [1, 5] { _ = output_of("claim b {number} --as Ann") }
+
+    operation = each(1..=200)
+    (_, killed) = sim.pause_at_file_operation(
+      operation,
+      1s,
+      () => run_command("submit b 1 page1 --as Ann"),
+      caller => sim.kill(caller),
+    )
+
+    if operation == 200 { expect killed is none }  // So no operation was left out.
+    next = each(1, 5)
+    printed = output_of("submit b {next} page{next} --as Ann")
+    is_corrected = output_of("show b 1").contains("Oakley")
+    expect not printed.contains(if is_corrected { "Okeley" } else { "Oakley" })
+    expect not output_of("status b").contains("open")
+  })
+}
+
 test "a join whose entry has no parts is made again" with scenarios {
   with_book(3, () => {
     _ = submit(1, first_page)
