@@ -24,10 +24,10 @@ None.
   folder's permissions are the only access control.
 - The index is worked out from the pages' latest text. A saved join tells the next join what was
   carried, and tells the volunteer what was resolved, but a stale one never reaches the index.
-- While an earlier join is open, as after a crash, a submission may report a join with an old value
-  or a `?`. `index` makes both joins again.
+- A submission also makes and reports any joins that are open in its run of finished pages, as after
+  a crash. So it reads that whole run, and a damaged page there leaves it saved but not joined.
 - Nothing is carried from a join that was saved under older rules. If such a join is wrong, `status`
-  lists it as open until `index` or a submission makes it again.
+  lists it as open until `index` makes it again, or a submission reaches it.
 - Dates and places are kept as they're written. They aren't checked or sorted.
 - A ditto mark in the entry's own text is left as it is. One beside other words in a column, as in
   `Little do.`, is refused.

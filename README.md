@@ -122,7 +122,8 @@ Only tested:
 - The rest of what's printed: an entry's pages, date and place, what it awaits, the missing pages,
   and the joins that a submission reports. Generated books are compared with a model.
 - That the files hold each page's latest text, so that the order of submissions and corrections
-  doesn't affect the index, and that the saved joins get up to date.
+  doesn't affect the index.
+- That the saved joins get up to date, and that a submission reports the right ones after a crash.
 - That a finished entry doesn't change as the other pages come.
 - That a book with an earlier version's joins gives the same answers as a new one, and that a
   damaged join never changes the index.

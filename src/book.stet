@@ -195,15 +195,39 @@ fn Book.change_page<E>(self, number: PageNumber, change: fn(edit Page) fails E) 
   @folder.save(page_file(number), file_text(page))
 }
 
-// Makes the joins on both sides of a page, and then each later one until what's carried stops
-// changing. A join that's already up to date was made by a process that goes on from there itself.
+// Makes the joins on both sides of a page, and any that are open in its run of finished pages, as a
+// killed command leaves them. From each it goes on until what's carried stops changing. They're
+// made in book order, so nothing is carried from one that's out of date.
 fn Book.stitch_around(self, number: PageNumber) -> List<Stitch> {
-  var made = List<Stitch>()
-  if number > 1 and @stitch(number - 1) is some(stitch) { made.push(stitch) }
-  for left in number..@page_count { made.push(@stitch(left) else break) }
+  run = @run_around(number)
+  saved = @saved_joins(run)
+
+  // Nothing is carried from a join with older rules, so it can wait until it's reached.
+  var starts = join.open_joins(run, saved)
+  starts.retain(left => saved.get(left)?.has_current_rules() else true)
+  if number > 1 { starts.push(number - 1) }
+  starts.push(number)
+
+  var made = List<Stitch>(), reached = 0
+  for start in starts.sorted() {
+    if start <= reached { continue }
+    for left in start..@page_count {
+      reached = left
+      made.push(@stitch(left) else break)
+    }
+  }
 
   // A join from older rules is always saved again, but that's only news if it was wrong.
   made.filter(stitch => not stitch.join.agrees_with(stitch.replaced))
+}
+
+// Returns the finished pages from the missing one before this page to the missing one after it.
+fn Book.run_around(self, number: PageNumber) -> List<FinishedPage> {
+  var run = List<FinishedPage>()
+  for earlier in reverse 1..number { run.push(@finished_page(earlier) else break) }
+  run.reverse()
+  for later in number..=@page_count { run.push(@finished_page(later) else break) }
+  run
 }
 
 // Claims the join after this page and brings it up to date. Returns none if there was nothing to
