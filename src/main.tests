@@ -295,6 +295,20 @@ test "a join that can't be saved stays open, and the index is still right" with 
   })
 }
 
+test "a join that can't be read doesn't keep the index from being printed" with scenarios {
+  with_book(2, () => {
+    _ = submit(1, first_page)
+    _ = submit(2, second_page)
+    right_index = output_of("index b")
+    main_host().edit_disk((edit disk) => disk.denied = ["b/joins/1.json"])
+
+    index = run_command("index b")
+    expect (index.exit_code, index.stdout) == (0, right_index)
+    expect index.stderr.contains("a join is still open")
+    expect output_of("status b").contains("Join 1-2: open")
+  })
+}
+
 test "a join isn't trusted once the page before it is lost" with scenarios {
   with_book(3, () => {
     for at, place in ["Oakley", "do", "do"] { _ = submit(at + 1, "|||{place}|x") }
