@@ -309,6 +309,30 @@ test "a join that can't be read doesn't keep the index from being printed" with 
   })
 }
 
+type Obstacle = denial | folder
+
+test "whatever is in the way of a join's files, the index is the same" with scenarios {
+  with_book(3, () => {
+    for at, source in [first_page, second_page, "blank"] { _ = submit(at + 1, source) }
+    right_index = output_of("index b")
+    for left in 1..3 { remove_file("b/joins/{left}.json") }
+
+    path = each("b/joins", "b/joins/1.json", "b/joins/2.json", "b/locks/join-1", "b/locks/join-2")
+    obstacle = each(Obstacle.all)
+    main_host().edit_disk((edit disk) => {
+      _ = disk.files.swap_remove(path)
+      match obstacle {
+        :denial => disk.denied = [path]
+        :folder => disk.folders[path] = true
+      }
+    })
+
+    index = run_command("index b")
+    expect (index.exit_code, index.stdout) == (0, right_index)
+    expect output_of("status b").starts_with("Page 1: revision 1 by Ann\n")
+  })
+}
+
 test "a join isn't trusted once the page before it is lost" with scenarios {
   with_book(3, () => {
     for at, place in ["Oakley", "do", "do"] { _ = submit(at + 1, "|||{place}|x") }

@@ -30,3 +30,10 @@ code=0
 "$PROGRAM" claim book2770 1 --as Ann 2> /dev/null || code=$?
 [ "$code" = 3 ]
 [ "$(cat secret)" = private ]
+
+# Nor is one in place of a join, and the index is printed all the same.
+"$PROGRAM" index book700 > expected
+ln -sf ../../secret book700/joins/1.json
+"$PROGRAM" index book700 > actual 2> /dev/null
+diff expected actual
+[ "$(cat secret)" = private ]
