@@ -43,5 +43,6 @@ None.
 - A page that's being corrected stays in the index with its old text until the new one is submitted.
 - Sending your last text for a page again succeeds without a claim, and changes nothing.
 - `index` and `status` wait for running commands to end, and need write access, for the lock.
-- A damaged page file stops the commands that read it, and is never overwritten. A damaged join is
-  made again. No link inside the book's folder is followed.
+- A damaged page file stops the commands that read it, and is never overwritten. A join that's
+  damaged or can't be read counts as open, and is made again if it can be. It never stops `index`.
+- No link inside the book's folder is followed.

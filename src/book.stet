@@ -238,7 +238,7 @@ fn Book.stitch(self, number: PageNumber) -> Stitch? {
   left = try @finished_page(number)
   right = try @finished_page(number + 1)
   due = join.between(@arriving_at(number), left, right)
-  saved = @saved_join(number)
+  saved = @readable_join(number)
   if saved == due { return none }
 
   // A join can be made again from the pages, so it isn't worth a sync.
@@ -283,8 +283,14 @@ fn Book.saved_join(self, left: PageNumber) -> Join? {
   saved
 }
 
+// One that can't be read counts as open too, and any lasting trouble is reported when it's saved.
+// This won't do for carrying values on, where it would turn a failed read into a "?".
+fn Book.readable_join(self, left: PageNumber) -> Join? {
+  @saved_join(left) catch io.Error(_) { none }
+}
+
 fn Book.saved_joins(self, pages: [FinishedPage]) -> Map<PageNumber, Join> {
-  Map.of_pairs(pages.filter_map(page => (page.number, try @saved_join(page.number))))
+  Map.of_pairs(pages.filter_map(page => (page.number, try @readable_join(page.number))))
 }
 
 fn join_file(left: PageNumber) -> Text { "joins/{left}.json" }
