@@ -180,6 +180,15 @@ test "a transcription with a mistake isn't saved, and the claim is kept" with sc
   })
 }
 
+test "a ditto mark that stands for part of a place is refused" with scenarios {
+  with_book(1, () => {
+    _ = output_of("claim b 1 --as Ann")
+    place = each("Little do", "do Magna", "Little\u{a0}do.")
+    expect run_command("submit b 1 --as Ann", input: "|||Great Oakley|a\n|||{place}|b")
+      == failure(1, "line 2: a ditto mark has to be alone in its column")
+  })
+}
+
 test "whoever finishes second makes the join" with scenarios {
   with_book(2, () => {
     sources = [first_page, second_page]
