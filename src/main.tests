@@ -189,6 +189,15 @@ test "a ditto mark that stands for part of a place is refused" with scenarios {
   })
 }
 
+test "a page that an earlier version took with such a mark still reads" with scenarios {
+  with_book(1, () => {
+    _ = submit(1, "|||Little Oakley|a")
+    saved = read_file("b/pages/1.json") else panic("the page was saved")
+    write_file("b/pages/1.json", saved.replace("Oakley", "do"))
+    expect output_of("index b").starts_with("1 |  | Little do | a\n")
+  })
+}
+
 test "whoever finishes second makes the join" with scenarios {
   with_book(2, () => {
     sources = [first_page, second_page]

@@ -105,6 +105,24 @@ test "a mistake is reported with its line" {
   expect parse("||||a\n#\u{1b}[2J") fails Invalid { line_number: 2, mistake: :unsafe_to_print }
 }
 
+test "no ditto mark is taken for the first or last word of a value" {
+  (mark, space) = (each(ditto_marks), each(" ", "\t", "\u{a0}", "\u{2009}", "\u{3000}"))
+  var cells = List<Text>.filled(column_count, "")
+  cells[each(0..column_count)] =
+    each("Little{space}{mark}", "{mark.upper_ascii()}{space}Magna", "{mark}{space}{mark}")
+  expect parse("{cells.join("|")}|a") fails Invalid { line_number: 1, mistake: :partial_ditto }
+}
+
+test "a page may break on either side of the do in a place's name" {
+  expect parse("|||Vila do|->")[0].cells[3] == :written("Vila do")
+  expect parse("->|||do Conde|a")[0].cells[3] == :written("do Conde")
+
+  // Here the break is on the wrong side, or in a date, or beside another mark.
+  expect parse(
+    each("->|||Little do|a", "|||do Magna|->", "|Mar do|||->", "|||Little do.|->")
+  ) fails Invalid { line_number: 1, mistake: :partial_ditto }
+}
+
 test "damaged text is read or refused, without a panic or a hang" (position: u16, new_byte: u8?) {
   var input = copy sample.bytes
   at = Int(position) % input.size
