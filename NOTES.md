@@ -30,7 +30,8 @@ None.
   lists it as open until `index` makes it again, or a submission reaches it.
 - Dates and places are kept as they're written. They aren't checked or sorted.
 - A ditto mark in the entry's own text is left as it is. One beside other words in a column, as in
-  `Little do.`, is refused.
+  `Little do`, is refused, though a page that's already saved keeps it. A bare `do` in the middle
+  is a word, as in `Vila do Conde`, even if the page breaks beside it.
 - Ditto marks and split entries pass over a blank page. Empty input is refused, and isn't a blank page.
 - While a split entry's first part is missing, all four columns await that page, as do ditto marks
   under them.

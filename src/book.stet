@@ -177,7 +177,7 @@ fn Book.page(self, number: PageNumber) -> Page {
 
 fn Book.finished_page(self, number: PageNumber) -> FinishedPage? {
   submission = try @page(number).submission
-  lines = transcription.parse(submission.source) catch e {
+  lines = transcription.parse(submission.source, is_saved: true) catch e {
     fail Damaged { file: @folder.name_of(page_file(number)), reason: e.mistake.message }
   }
 

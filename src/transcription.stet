@@ -41,7 +41,8 @@ pub table Mistake | message: Str {
 
 pub data Invalid { line_number: Int, mistake: Mistake }
 
-pub fn parse(source: Str) -> List<Line> {
+// A page that `is_saved` isn't searched for partial ditto marks, since earlier versions took some.
+pub fn parse(source: Str, is_saved: Bool = false) -> List<Line> {
   // Only a blank page has fewer lines than were typed.
   claim if succeeds {
     content_rows(source) returns rows
@@ -56,6 +57,10 @@ pub fn parse(source: Str) -> List<Line> {
   for at, row in rows {
     line = parse_line(row.text, is_first: at == 0, is_last: at == rows.size - 1) catch mistake {
       fail Invalid { line_number: row.number, mistake }
+    }
+
+    if not is_saved and line.has_partial_ditto() {
+      fail Invalid { line_number: row.number, mistake: :partial_ditto }
     }
 
     lines.push(line)
@@ -102,14 +107,24 @@ fn parse_line(row: Str, is_first: Bool, is_last: Bool) -> Line {
 fn parse_cell(field: Str) -> Cell {
   text = unicode.trim(field)
   if text.is_empty() { return :empty }
-  if is_ditto_mark(text) { return :ditto }
+  if is_ditto_mark(text) { :ditto } else { :written(text) }
+}
 
-  // A bare "do" is also a word in names, such as Vila do Conde.
-  if text.words().any(word => is_ditto_mark(word) and word.lower_ascii() != "do") {
-    fail Mistake.partial_ditto
+// Returns whether a ditto mark stands beside other words in a column. A bare "do" is also a word in
+// the middle of names, such as Vila do Conde, and a page may break on either side of it.
+fn Line.has_partial_ditto(self) -> Bool {
+  for column, cell in @cells {
+    :written(text) = cell else continue
+    is_place = column == Int(Column.place)
+    words = unicode.words(text)
+    for at, word in words {
+      is_in_middle =
+        (at > 0 or (is_place and @continues)) and (at < words.size - 1 or (is_place and @runs_on))
+      if is_ditto_mark(word) and not (word.lower_ascii() == "do" and is_in_middle) { return true }
+    }
   }
 
-  :written(text)
+  false
 }
 
 fn is_ditto_mark(word: Str) -> Bool { ditto_marks.has(word.lower_ascii()) }
