@@ -56,7 +56,9 @@ stitch index oakley
 
 To correct a page, claim it again, edit what `show` prints, and submit that. Its joins are made
 again, and so is each later one that the change reaches. If a command is killed, run it again.
-`index` also finishes any joins that were left open, or that an earlier version got wrong, so a book
+A killed `claim` with no page may already have got one, so look at `status` first.
+
+`index` finishes any joins that were left open, or that an earlier version got wrong, so a book
 that's already started needs nothing submitted again.
 
 The exit code is 1 for a refusal, 2 for a wrong command line, and 3 for trouble with a file.
@@ -110,9 +112,10 @@ Proved, of the rest:
   missing, is for other revisions, or carries anything else.
 - Parsing gives as many lines as there are rows that aren't comments or empty, unless the page is
   `blank`. Picking out those rows is only tested.
-- Of a page's record: only its holder's submission changes it, nobody else can claim it or release
-  it without force, and a submission succeeds only if the record then has its text.
-- A submission only counts as saved once that page's file has been saved with a sync.
+- Of a page's record: only its holder's submission changes its text, nobody else can claim it or
+  release it without force, and a submission succeeds only if the record then has its text.
+- A submission only counts as saved once that page's file has been saved with a sync. That the
+  file then has the new text is only tested.
 
 The proofs cover the calls that return, and stop at the files and at the commands that pass these
 results on. That the pages are passed to the index in book order is checked on every call.
@@ -126,7 +129,7 @@ Only tested:
 - That the saved joins get up to date, and that a submission reports the right ones after a crash.
 - That a finished entry doesn't change as the other pages come.
 - That a book with an earlier version's joins gives the same answers as a new one, and that a
-  damaged join never changes the index.
+  join that's damaged or can't be read never changes the index.
 - The locks: that each join is made once when pages finish together, that a reader sees the book at
   one instant, and that a kill, a power cut or a failing disk loses no saved page. These run on a
   simulated machine, and the racing submissions and kills with real processes too.
