@@ -107,6 +107,19 @@ test "a page whose saved text can't be read isn't taken for a missing one" with 
   })
 }
 
+test "a page whose revision can't be raised is reported as damaged" with scenarios {
+  with_book(1, () => {
+    _ = submit(1, "blank")
+    _ = output_of("claim b 1 --as Ann")
+    saved = read_file("b/pages/1.json") else panic("the page was saved")
+    damaged = saved.replace(`"revision":1`, `"revision":9223372036854775807`)
+    write_file("b/pages/1.json", damaged)
+    expect run_command("submit b 1 --as Ann", input: first_page)
+      == failure(3, "b/pages/1.json is damaged: its revision is too high")
+    expect read_file("b/pages/1.json") == damaged
+  })
+}
+
 test "a page that's being corrected keeps its old text in the index" with scenarios {
   with_book(2, () => {
     _ = submit(1, first_page)
