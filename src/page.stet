@@ -47,6 +47,7 @@ pub fn Page.submit(edit self, name: Name, source: Str) {
   // Only the holder changes a page, and nobody is told that a text is saved when it isn't.
   claim if old @holder == name { succeeds and @holder is none } else { self == old self }
   claim if succeeds { @submission is some(saved) and saved.source == source }
+  claim never panics
 
   is_repeat = @submission is some(last) and last.volunteer == name and last.source == source
   if is_repeat and @holder != name { return }
