@@ -113,7 +113,14 @@ pub fn Book.submit(self, number: PageNumber, name: Name, source: Str) -> List<St
 
   _ = transcription.parse(source)
   _shared = @lock("book", shared: true)
-  @change_page(number, (edit page) => page.submit(name, source))
+  @change_page(number, (edit page) => {
+    if not page.can_be_revised() {
+      fail Damaged { file: @folder.name_of(page_file(number)), reason: "its revision is too high" }
+    }
+
+    page.submit(name, source)
+  })
+
   @stitch_around(number) catch failure {
     fail JoinsLeftOpen {
       cause: match failure {

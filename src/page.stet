@@ -19,6 +19,9 @@ pub fn Page.new() -> Page { Page {} }
 
 pub fn Page.is_free(self) -> Bool { @holder is none and @submission is none }
 
+// Only damage to its file could make this false.
+pub fn Page.can_be_revised(self) -> Bool { @submission?.revision != Int.max_value() }
+
 spec fn Page.is_held_by_other(self, name: Name) -> Bool {
   @holder is some(holder) and holder != name
 }
@@ -44,6 +47,8 @@ pub fn Page.release(edit self, name: Name, force: Bool) {
 // Ends the volunteer's claim. Sending the same text again changes nothing and needs no claim, so a
 // volunteer who got no answer can just try again.
 pub fn Page.submit(edit self, name: Name, source: Str) {
+  proved require @can_be_revised()
+
   // Only the holder changes a page, and nobody is told that a text is saved when it isn't.
   claim if old @holder == name { succeeds and @holder is none } else { self == old self }
   claim if succeeds { @submission is some(saved) and saved.source == source }
