@@ -31,6 +31,12 @@ fn submit(number: Int, source: Str) -> Text {
   output_of("submit b {number} --as Ann", input: source)
 }
 
+// Writes a page's file, as an earlier version left it.
+fn save_page(number: Int, source: Text) {
+  submission = `{"volunteer":"Ann","revision":1,"source":` + json.encode(source) + "}"
+  write_file("b/pages/{number}.json", `{"submission":` + submission + "}")
+}
+
 const first_page = "7|Mar|1742|Oakley|Mary Reed\n9|do|do|do|John, son of ->\n"
 const second_page = "->||||William Smith\n2|Apr|do|do|Ann Cole\n"
 
@@ -196,7 +202,7 @@ test "a transcription with a mistake isn't saved, and the claim is kept" with sc
 test "a ditto mark that stands for part of a place is refused" with scenarios {
   with_book(1, () => {
     _ = output_of("claim b 1 --as Ann")
-    place = each("Little do", "do Magna", "Little\u{a0}do.")
+    place = each("Little do", "do Magna", "Little\u{a0}do.", "Little ’’")
     expect run_command("submit b 1 --as Ann", input: "|||Great Oakley|a\n|||{place}|b")
       == failure(1, "line 2: a ditto mark has to be alone in its column")
   })
@@ -208,6 +214,57 @@ test "a page that an earlier version took with such a mark still reads" with sce
     saved = read_file("b/pages/1.json") else panic("the page was saved")
     write_file("b/pages/1.json", saved.replace("Oakley", "do"))
     expect output_of("index b").starts_with("1 |  | Little do | a\n")
+  })
+}
+
+test "the ditto marks that a word processor makes are filled in, on saved pages too"
+    with scenarios {
+  with_book(4, () => {
+    save_page(1, "7 | Mar | 1742 | Oakley | Mary Reed\n")
+    save_page(2, """
+      8 | ’’ | ,, | Ditto. | John Cole
+      "" | ‘’ | -"- | D° | Ann Cole
+      9 | ‘‘ | '42 | St James’ | Tom Hart
+      """)
+    save_page(4, "8 | ’’ | 1743 | ditto. | Jane Webb\n")
+    expect output_of("index b") == """
+      1 | 7 Mar 1742 | Oakley | Mary Reed
+      2 | 8 Mar 1742 | Oakley | John Cole
+      2 | 8 Mar 1742 | Oakley | Ann Cole
+      2 | 9 Mar '42 | St James’ | Tom Hart
+
+      Unfinished:
+      4 | 8 ? 1743 | ? | Jane Webb | awaits page 3
+
+      4 finished, 1 unfinished. Pages missing: 3.
+
+      """
+  })
+}
+
+// Writes a join that carries these values, as the version with the second rules left it.
+fn save_second_rules_join(left: Int, values: [Str; 4]) {
+  var carried = Carry.fresh(1)
+  for column, text in values { carried.above[column] = :known(text) }
+  write_file("b/joins/{left}.json", json.encode(Join {
+    left_revision: 1,
+    right_revision: 1,
+    carried,
+    rules: 2,
+  }))
+}
+
+test "a ditto mark that a saved join took for a value goes no further" with scenarios {
+  with_book(4, () => {
+    for at, source in ["7|Mar|1742|Oakley|Mary", "8|’’|,,|ditto.|John", "9|do|do|do|Ann"] {
+      save_page(at + 1, source)
+    }
+
+    save_second_rules_join(1, ["7", "Mar", "1742", "Oakley"])
+    save_second_rules_join(2, ["8", "’’", ",,", "ditto."])
+    expect output_of("status b").contains("Join 2-3: open")
+    expect submit(4, "do|do|do|do|Hugh")
+      == "Page 4 is saved.\nJoined pages 3 and 4, carrying 9 Mar 1742 | Oakley\n"
   })
 }
 
