@@ -68,7 +68,9 @@ group and mode 2770 before `init`.
 
 ## Typing a page
 - Each line is `day | month | year | place | entry`. Any of the first four may be empty.
-- A ditto mark in one of those four is `"` (straight or curly), `''`, `〃`, `do`, `do.` or `ditto`.
+- A ditto mark stands alone in one of those four. In capitals or not, these are the ditto marks:
+  `"` `“` `”` `„` `〃` `''` `""` `’’` `‘’` `‘‘` `,,` `-"-` `d°` `do` `do.` `ditto` `ditto.`
+  Nothing else counts, so `id.`, `'42`, `St James’` and `Little"` are values.
 - End the last line with `->` if its entry runs on, and begin the first with `->` if its entry began
   earlier. A word that's broken there ends with `=`.
 - A page with no entries is the one word `blank`. Lines that begin with `#` are comments.

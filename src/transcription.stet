@@ -49,6 +49,13 @@ pub fn parse(source: Str, is_saved: Bool = false) -> List<Line> {
       and (result.size == rows.size or (rows.size == 1 and rows[0].text == blank_page))
   }
 
+  // A ditto mark that's alone in its column is never taken as a value.
+  claim if succeeds {
+    every line in result {
+      every cell in line.cells { not (cell is :written(text) and is_ditto_mark(text)) }
+    }
+  }
+
   rows = content_rows(source)
   if rows.is_empty() { fail Invalid { line_number: 1, mistake: :no_entries } }
   if rows.size == 1 and rows[0].text == blank_page { return [] }

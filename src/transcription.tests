@@ -27,6 +27,28 @@ test "each way to write a ditto mark" {
   expect parse_cell(each("\"", "''", "“", "”", "„", "\u{3003}", "do", "Do.", "DITTO")) == :ditto
 }
 
+const readme: Str = embed "../README.md"
+
+// Returns the ditto marks that volunteers are told of.
+fn listed_marks() -> List<Text> {
+  rest = readme.cut_text("these are the ditto marks:\n").1 else panic("README.md lists them")
+  rest.lines()[0].words().map(word => copy word.trim_chars("`"))
+}
+
+test "a mark on the README's list is never a value, in any column of a new or a saved page" {
+  (mark, column, pad) = (each(listed_marks()), each(0..column_count), each(Padding.all).text)
+  var cells = List<Text>.filled(column_count, "")
+  cells[column] = "{pad}{each(mark, mark.upper_ascii())}{pad}"
+  expect parse("{cells.join("|")}|a", is_saved: each(false, true))[0].cells[column] == :ditto
+}
+
+test "nothing but the README's list counts as a ditto mark" {
+  expect ditto_marks.sorted() == listed_marks().sorted()
+
+  text = each("id.", "'42", "St James’", "Little\"", "’", ",", "-", "dº", "d°.", "\"\"\"")
+  expect parse("|||{text}|a")[0].cells[3] == :written(text)
+}
+
 expect parse_cell("Vila do Conde") == :written("Vila do Conde")
 expect parse("# Nothing here.\nblank\n") == []
 
