@@ -1,16 +1,13 @@
 # Notes
 
 ## Open questions about the spec
-1. Should marks that only look like a ditto mark count as one? `’’` (what a word processor makes of
-   `''`), `""`, `ditto.` and `Little"` are values today, so the entry is listed as finished with
-   that for its date or place. They could be filled in or refused.
-2. Should a dash for something unreadable count as a break? Today it does, as any hyphen: `174-`
+1. Should a dash for something unreadable count as a break? Today it does, as any hyphen: `174-`
    and `1743` give `174-1743`, and `-` and `10` give `-10`. It could count only after a letter.
-3. Should a place's part be dropped if it repeats the part before it? Today it's compared with the
+2. Should a place's part be dropped if it repeats the part before it? Today it's compared with the
    whole name so far, so `Nether`, `Stowey` and `Stowey` on three pages give `Nether Stowey Stowey`.
-4. Should a line such as `#1 | Mar | 1742 | Oakley | Mary` be refused? Today it's a comment, so an
+3. Should a line such as `#1 | Mar | 1742 | Oakley | Mary` be refused? Today it's a comment, so an
    entry can be commented out, but one that was numbered that way is left out without a word.
-5. Should `init` refuse a size that's below a saved page? Today, if book.json has been removed, it
+4. Should `init` refuse a size that's below a saved page? Today, if book.json has been removed, it
    takes the new size, and the later pages stay in the folder but are left out of the index.
 
 ## Rules that must always hold
@@ -25,6 +22,7 @@
    stuck.
 7. An entry's day, month or year is never two values run together, unless the first was marked as
    broken.
+8. A mark on README.md's list, alone in its column, is never taken as a value.
 
 ## Other rules
 - The parts of an entry are joined only if both are marked. A marked part with no partner is kept

@@ -114,6 +114,8 @@ Proved, of the rest:
   missing, is for other revisions, or carries anything else.
 - Parsing gives as many lines as there are rows that aren't comments or empty, unless the page is
   `blank`. Picking out those rows is only tested.
+- Parsing never takes a ditto mark that's alone in its column for a value. That the program has the
+  list above, and finds a mark whatever its capitals and the spaces around it, is only tested.
 - Of a page's record: only its holder's submission changes its text, nobody else can claim it or
   release it without force, and a submission succeeds only if the record then has its text.
 - A submission only counts as saved once that page's file has been saved with a sync. That the

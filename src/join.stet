@@ -8,7 +8,7 @@ import ./transcription { Line }
 pub data FinishedPage { number: PageNumber, revision: Int, lines: List<Line> }
 
 // Raise this whenever the same pages would carry something else, so older joins aren't trusted.
-const current_rules = 2
+const current_rules = 3
 
 pub data Join { left_revision: Int, right_revision: Int, carried: Carry, rules: Int = 1 }
 pub Join is Json { is_saved = true }

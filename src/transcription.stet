@@ -12,7 +12,26 @@ const arrow = "->"
 // marks are carried across a blank page, and an empty file is more likely to be a mistake.
 const blank_page = "blank"
 
-const ditto_marks: List<Text> = ["\"", "''", "“", "”", "„", "\u{3003}", "do", "do.", "ditto"]
+// README.md lists these too. Any that's added changes what the saved joins should carry.
+const ditto_marks: List<Text> = [
+  `"`,
+  "“",
+  "”",
+  "„",
+  "\u{3003}",
+  "''",
+  `""`,
+  "’’",
+  "‘’",
+  "‘‘",
+  ",,",
+  `-"-`,
+  "d°",
+  "do",
+  "do.",
+  "ditto",
+  "ditto.",
+]
 
 // The columns in which a ditto mark may stand.
 pub type Column = day | month | year | place
