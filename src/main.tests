@@ -268,6 +268,23 @@ test "a ditto mark that a saved join took for a value goes no further" with scen
   })
 }
 
+test "an entry that begins with # is refused, though a saved one is still a comment"
+    with scenarios {
+  with_book(2, () => {
+    save_page(1, "7 | Feb | 1742 | Oakley | Tom Hart\n#8 | Mar | 1742 | Ashby | struck out\n")
+    _ = output_of("claim b 2 --as Bob")
+    source = "#faded\n9 | \" | \" | \" | Ann Cole\n#1 | Mar | 1742 | Ashby | Mary Reed\n"
+    expect run_command("submit b 2 --as Bob", input: source) == failure(
+      1,
+      "line 3: this may be an entry (put a space after the # for a comment, or else remove the #)",
+    )
+    expect output_of("status b").contains("Page 2: claimed by Bob\n")
+
+    expect output_of("submit b 2 --as Bob", input: source.replace("#1", "# 1"))
+      == "Page 2 is saved.\nJoined pages 1 and 2, carrying 7 Feb 1742 | Oakley\n"
+  })
+}
+
 test "whoever finishes second makes the join" with scenarios {
   with_book(2, () => {
     sources = [first_page, second_page]
