@@ -114,6 +114,37 @@ test "a page reads back as it was typed" (
   expect parse(source) == expected
 }
 
+// Returns the number of the line that a new page is refused for, if it is.
+fn refused_line(source: Str) -> Int? {
+  _ = parse(source) catch e { return e.line_number }
+  none
+}
+
+test "whatever an entry begins with, it's read or refused, and never dropped" (
+  first: Char,
+  rest: Word,
+  padding: Padding,
+) {
+  for start in ["{first}", "#", "##", "->#", "#->"] {
+    source = "{padding.text}{start}{rest.text}|Mar|1742|Ashby|Mary\n||||John"
+    expect refused_line(source) == 1 or parse(source).size == 2
+  }
+}
+
+test "a comment with four bars needs a space after its #, unless its page is already saved" {
+  (indent, gap, bars) = (each(Padding.all).text, each(Padding.all).text, each(0..=6))
+  comment = "{indent}#{gap}{each("", "1", "#", "1 and 2 ")}{"|".repeat(bars)}"
+  rest = each("blank", "||||a")
+  (source, line_number) = each(("{comment}\n{rest}", 1), ("{rest}\r\n\r\n{comment}", 3))
+
+  expect parse(source, is_saved: true) == parse(rest)
+  if gap.is_empty() and bars >= 4 {
+    expect refused_line(source) == line_number
+  } else {
+    expect parse(source) == parse(rest)
+  }
+}
+
 test "a mistake is reported with its line" {
   expect parse(each("", "\n", "# Later")) fails Invalid { line_number: 1, mistake: :no_entries }
   expect parse("blank\n||||a") fails Invalid { line_number: 1, mistake: :not_blank }
