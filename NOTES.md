@@ -5,9 +5,7 @@
    and `1743` give `174-1743`, and `-` and `10` give `-10`. It could count only after a letter.
 2. Should a place's part be dropped if it repeats the part before it? Today it's compared with the
    whole name so far, so `Nether`, `Stowey` and `Stowey` on three pages give `Nether Stowey Stowey`.
-3. Should a line such as `#1 | Mar | 1742 | Oakley | Mary` be refused? Today it's a comment, so an
-   entry can be commented out, but one that was numbered that way is left out without a word.
-4. Should `init` refuse a size that's below a saved page? Today, if book.json has been removed, it
+3. Should `init` refuse a size that's below a saved page? Today, if book.json has been removed, it
    takes the new size, and the later pages stay in the folder but are left out of the index.
 
 ## Rules that must always hold
@@ -40,6 +38,8 @@
 - A ditto mark in the entry's own text is left as it is. One beside other words in a column, as in
   `Little do`, is refused, though a page that's already saved keeps it. A bare `do` in the middle
   is a word, as in `Vila do Conde`, even if the page breaks beside it.
+- On a page that's already saved, a line such as `#1 | Mar | 1742 | Ashby | Mary` is a comment. In a
+  new one, an indent before the `#` makes no difference, and any kind of space will do after it.
 - Ditto marks and split entries pass over a blank page. Empty input is refused, and isn't a blank page.
 - While a split entry's first part is missing, all four columns await that page, as do ditto marks
   under them.
@@ -50,7 +50,8 @@
 - After several missing pages, an entry is said to await the nearest.
 - A claim never expires, and a volunteer may hold several. Names are compared exactly.
 - A page that's being corrected stays in the index with its old text until the new one is submitted.
-- Sending your last text for a page again succeeds without a claim, and changes nothing.
+- Sending your last text for a page again succeeds without a claim, and changes nothing, unless it's
+  a text that an earlier version took and this one refuses.
 - `index` and `status` wait for running commands to end, and need write access, for the lock.
 - A damaged page file stops the commands that read it, and is never overwritten. A join that's
   damaged or can't be read counts as open, and is made again if it can be. It never stops `index`.

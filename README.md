@@ -73,7 +73,9 @@ group and mode 2770 before `init`.
   Nothing else counts, so `id.`, `'42`, `St James’` and `Little"` are values.
 - End the last line with `->` if its entry runs on, and begin the first with `->` if its entry began
   earlier. A word that's broken there ends with `=`.
-- A page with no entries is the one word `blank`. Lines that begin with `#` are comments.
+- A page with no entries is the one word `blank`.
+- Lines that begin with `#` are comments. One with four or more `|` needs a space directly after the
+  `#`, or the page is refused, since `#1 | Mar | 1742 | Ashby | Mary` may be meant as an entry.
 
 ## The date and place of a split entry
 Clerks often write the date again at the head of a page. For day, month and year, each by itself,
@@ -113,7 +115,7 @@ Proved, of the rest:
   rules as the index. A break between finished pages counts as open exactly when its saved join is
   missing, is for other revisions, or carries anything else.
 - Parsing gives as many lines as there are rows that aren't comments or empty, unless the page is
-  `blank`. Picking out those rows is only tested.
+  `blank`. Picking out those rows, and refusing a comment that may be an entry, are only tested.
 - Parsing never takes a ditto mark that's alone in its column for a value. That the program has the
   list above, and finds a mark whatever its capitals and the spaces around it, is only tested.
 - Of a page's record: only its holder's submission changes its text, nobody else can claim it or

@@ -274,10 +274,8 @@ test "an entry that begins with # is refused, though a saved one is still a comm
     save_page(1, "7 | Feb | 1742 | Oakley | Tom Hart\n#8 | Mar | 1742 | Ashby | struck out\n")
     _ = output_of("claim b 2 --as Bob")
     source = "#faded\n9 | \" | \" | \" | Ann Cole\n#1 | Mar | 1742 | Ashby | Mary Reed\n"
-    expect run_command("submit b 2 --as Bob", input: source) == failure(
-      1,
-      "line 3: this may be an entry (put a space after the # for a comment, or else remove the #)",
-    )
+    expect run_command("submit b 2 --as Bob", input: source)
+      == failure(1, "line 3: put a space after the # for a comment, or else remove the #")
     expect output_of("status b").contains("Page 2: claimed by Bob\n")
 
     expect output_of("submit b 2 --as Bob", input: source.replace("#1", "# 1"))

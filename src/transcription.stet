@@ -55,16 +55,18 @@ pub table Mistake | message: Str {
   partial_ditto   | "a ditto mark has to be alone in its column"
   late_arrow      | "only the first entry can begin with ->"
   early_arrow     | "only the last entry can end with ->"
+  hidden_entry    | "put a space after the # for a comment, or else remove the #"
   unsafe_to_print | "there's a control character"
 }
 
 pub data Invalid { line_number: Int, mistake: Mistake }
 
-// A page that `is_saved` isn't searched for partial ditto marks, since earlier versions took some.
+// A page that `is_saved` isn't searched for partial ditto marks or hidden entries, since earlier
+// versions took those.
 pub fn parse(source: Str, is_saved: Bool = false) -> List<Line> {
   // Only a blank page has fewer lines than were typed.
   claim if succeeds {
-    content_rows(source) returns rows
+    content_rows(source, is_saved) returns rows
       and (result.size == rows.size or (rows.size == 1 and rows[0].text == blank_page))
   }
 
@@ -75,7 +77,7 @@ pub fn parse(source: Str, is_saved: Bool = false) -> List<Line> {
     }
   }
 
-  rows = content_rows(source)
+  rows = content_rows(source, is_saved)
   if rows.is_empty() { fail Invalid { line_number: 1, mistake: :no_entries } }
   if rows.size == 1 and rows[0].text == blank_page { return [] }
 
@@ -98,7 +100,7 @@ pub fn parse(source: Str, is_saved: Bool = false) -> List<Line> {
 data Row { number: Int, text: Text }
 
 // Returns the lines that aren't empty or comments, with their tabs turned to spaces.
-fn content_rows(source: Str) -> List<Row> {
+fn content_rows(source: Str, is_saved: Bool) -> List<Row> {
   var rows = List<Row>()
   for at, raw in source.trim_prefix("\u{feff}").lines() {
     spaced = raw.replace("\t", " ")
@@ -107,10 +109,20 @@ fn content_rows(source: Str) -> List<Row> {
     }
 
     text = unicode.trim(spaced)
+    if not is_saved and may_hide_entry(text) {
+      fail Invalid { line_number: at + 1, mistake: :hidden_entry }
+    }
+
     if not text.is_empty() and not text.starts_with("#") { rows.push(Row { number: at + 1, text }) }
   }
 
   rows
+}
+
+// Returns whether a row that would be a comment could be an entry whose day is written as "#1".
+fn may_hide_entry(row: Str) -> Bool {
+  rest = row.strip_prefix("#") else return false
+  rest.count("|") >= column_count and rest.chars.first() is some(next) and not next.is_space()
 }
 
 fn parse_line(row: Str, is_first: Bool, is_last: Bool) -> Line {
