@@ -254,6 +254,18 @@ fn save_second_rules_join(left: Int, values: [Str; 4]) {
   }))
 }
 
+test "two dates that a saved join ran together at a dash go no further" with scenarios {
+  with_book(4, () => {
+    for at, source in ["-|Mar|174-|Oakley|John ->", "->10||1743||Smith", "do|do|do|do|Ann"] {
+      save_page(at + 1, source)
+    }
+
+    save_second_rules_join(2, ["-10", "Mar", "174-1743", "Oakley"])
+    expect submit(4, "do|do|do|do|Hugh").ends_with("3 and 4, carrying 10 Mar 1743 | Oakley\n")
+    expect output_of("index b").starts_with("1-2 | - Mar 174- | Oakley | John Smith\n")
+  })
+}
+
 test "a ditto mark that a saved join took for a value goes no further" with scenarios {
   with_book(4, () => {
     for at, source in ["7|Mar|1742|Oakley|Mary", "8|’’|,,|ditto.|John", "9|do|do|do|Ann"] {

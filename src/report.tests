@@ -58,6 +58,26 @@ test "a broken month is joined, and so is a place, but a second day isn't" {
     """
 }
 
+test "a dash for something unreadable doesn't join two dates" {
+  expect index_of([
+    "- | Mar | 174- | Oakley | John, son of ->",
+    """
+      -> 10 | | 1743 | | William Smith
+      " | " | " | " | Ann Cole
+      1?- | Sep- | 1742-= | " | Mary, wife of ->
+      """,
+    "-> 12 | tember | 3 | | Tom Hart\n\" | \" | \" | \" | Jane Webb",
+  ]) == """
+    1-2 | - Mar 174- | Oakley | John, son of William Smith
+    2 | 10 Mar 1743 | Oakley | Ann Cole
+    2-3 | 1?- Sep-tember 1742-3 | Oakley | Mary, wife of Tom Hart
+    3 | 12 Sep-tember 1742-3 | Oakley | Jane Webb
+
+    4 finished, 0 unfinished. No pages missing.
+
+    """
+}
+
 test "a later part doesn't settle a year that awaits a page" {
   expect index_of([
     "7 | Mar | 1741 | Oakley | Mary Reed",
