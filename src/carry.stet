@@ -90,7 +90,10 @@ pub spec fn Carry.keeps_to_arrows(self, entries: [Entry]) -> Bool {
     }
 }
 
-spec fn is_whole(text: Str) -> Bool { not text.ends_with("=") and not text.ends_with("-") }
+spec fn is_whole(text: Str) -> Bool {
+  (not text.ends_with("=") and not text.ends_with("-"))
+    or every byte in text.bytes { byte is '0'..='9' | '?' | '-' }
+}
 
 // Where the first cell that an entry fills is written whole, that's its day, month or year.
 pub spec fn Entry.has_first_dates(self) -> Bool {

@@ -56,6 +56,18 @@ test "a broken date joins the next one written, whether or not it's the entry's 
   expect months(["|Mar-|||->", "->|Apr|||a\n|do|||b"]) == [:known("Mar-Apr"), :known("Mar-Apr")]
 }
 
+test "only a date of digits, question marks and hyphens is whole with a hyphen at its end" {
+  (start, is_whole) = each(
+    (each("", "0", "9", "?", "-", "1234567890?"), true),
+    (each("a", "/", ":", "1.", "1 ", "a1", "1=", "\u{663}"), false),
+  )
+
+  (own, last) = if is_whole { ("{start}-", "5") } else { ("{start}-5", "{start}-5") }
+  expect months(["|{start}-|||->", "->|5|||a\n|do|||b"]) == [:known(own), :known(last)]
+  expect months(["|{start}-=|||->", "->|5|||a"]) == [:known("{start}-5")]
+  expect places(1, ["|||{start}-|->", "->|||5|a"]) == [:known("{start}-5")]
+}
+
 test "a broken date doesn't join the next entry's" {
   expect months(["|Sep=|||a", "|Oct|||b"]) == [:known("Sep="), :known("Oct")]
 }

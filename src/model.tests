@@ -9,6 +9,8 @@ pub table Mark | text: Str {
   broken       | "C="
   hyphened     | "D-"
   phrase       | "E F"
+  unreadable   | "1?-"
+  broken_year  | "2-="
 }
 
 // How a line's text ends. Only a part of a split entry can have none.
@@ -121,7 +123,21 @@ fn values(group: Group, earlier: [Item], column: Int) -> List<Found> {
 
   written = marks[1..].filter(mark => mark != :ditto).map(mark => copy mark.text)
   if column_names[column] == "place" { return [:text(place_name(first, written))] }
-  unbroken([copy first] + written).map(date => Found.text(date))
+  dates([copy first] + written).map(date => Found.text(date))
+}
+
+// A date of only digits, question marks and hyphens is never broken.
+fn dates(pieces: [Text]) -> List<Text> {
+  var found = List<Text>()
+  for piece in pieces {
+    match found.pop() {
+      none => found.push(piece)
+      some(date) if date.trim_chars(ascii_set("0123456789?-")).is_empty() => found += [date, piece]
+      some(date) => found += unbroken([date, piece])
+    }
+  }
+
+  found
 }
 
 // Puts each broken piece together with the one after it.

@@ -55,6 +55,7 @@ spec fn is_source(part: Part, column: Int, text: [u8]) -> Bool {
     and (column >= date_column_count
       or text == cell.bytes
       or (cell.bytes.last() is some('=' | '-')
+        and not (every byte in cell.bytes { byte is '0'..='9' | '?' | '-' })
         and text.size >= cell.size
         and text.starts_with(cell.bytes[..cell.size - 1])))
 }

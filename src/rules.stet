@@ -149,7 +149,11 @@ spec fn together(start: [u8], rest: [u8], column: Int) -> [Reading] {
   }
 }
 
-spec fn is_broken(text: [u8]) -> Bool { text.last() is some('=' | '-') }
+// Among digits and question marks, a hyphen stands for something that can't be read.
+spec fn is_broken(date: [u8]) -> Bool {
+  date.last() is some('=')
+    or (date.last() is some('-') and any byte in date { byte is not '0'..='9' | '?' | '-' })
+}
 
 pub spec fn joined(start: [u8], rest: [u8]) -> [u8] {
   if rest.is_empty() { return start }
