@@ -85,6 +85,9 @@ however many pages an entry crosses:
   A join reports that as carried.
 - A value that ends with `=` or a hyphen is broken, and joins the next one written in the entry:
   `Sep=` and `tember` are one value.
+- But one that's made only of the digits 0 to 9, question marks and hyphens is never broken, since
+  the hyphen in `174-` stands for something unreadable. To break it, end it with `=`: `1742-=` and
+  `3` give `1742-3`.
 - Where the entry's own value is unknown, and printed as `?`, it and the ditto marks under it stay
   unfinished, whatever its later parts write.
 

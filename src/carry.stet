@@ -341,7 +341,11 @@ fn filled_in(so_far: Value, cell: Cell, above: Value) -> Value {
   }
 }
 
-fn is_broken(text: Str) -> Bool { text.ends_with("=") or text.ends_with("-") }
+// In a date such as "174-" or "1?-", the hyphen stands for something that can't be read.
+fn is_broken(date: Str) -> Bool {
+  date.ends_with("=")
+    or (date.ends_with("-") and not date.bytes.all(byte => byte is '0'..='9' | '?' | '-'))
+}
 
 // Joins text that a page break divided. Clerks marked a broken word with "=", and a hyphen belongs
 // to the name.
