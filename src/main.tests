@@ -266,6 +266,18 @@ test "two dates that a saved join ran together at a dash go no further" with sce
   })
 }
 
+test "a place that a saved join doubled goes no further" with scenarios {
+  with_book(4, () => {
+    for at, source in ["9|Mar|1742|Nether Stowey|John ->", "->|||Stowey|Smith", "do|do|do|do|Ann"] {
+      save_page(at + 1, source)
+    }
+
+    save_second_rules_join(2, ["9", "Mar", "1742", "Nether Stowey Stowey"])
+    expect submit(4, "do|do|do|do|Hugh").ends_with("3 and 4, carrying 9 Mar 1742 | Nether Stowey\n")
+    expect output_of("index b").starts_with("1-2 | 9 Mar 1742 | Nether Stowey | John Smith\n")
+  })
+}
+
 test "a ditto mark that a saved join took for a value goes no further" with scenarios {
   with_book(4, () => {
     for at, source in ["7|Mar|1742|Oakley|Mary", "8|’’|,,|ditto.|John", "9|do|do|do|Ann"] {

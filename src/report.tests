@@ -78,6 +78,23 @@ test "a dash for something unreadable doesn't join two dates" {
     """
 }
 
+test "the end of a place isn't doubled" {
+  expect index_of([
+    "9 | Mar | 1742 | Nether | John, ->",
+    "-> | | | Stowey | son of ->",
+    "-> | | | Stowey | William Smith\n10 | \" | \" | \" | Ann, wife of ->",
+    "-> | | | Stowey | Tom Cole\n11 | \" | \" | Ashby | Mary ->",
+    "-> | | | by | Reed",
+  ]) == """
+    1-3 | 9 Mar 1742 | Nether Stowey | John, son of William Smith
+    3-4 | 10 Mar 1742 | Nether Stowey | Ann, wife of Tom Cole
+    4-5 | 11 Mar 1742 | Ashby by | Mary Reed
+
+    3 finished, 0 unfinished. No pages missing.
+
+    """
+}
+
 test "a later part doesn't settle a year that awaits a page" {
   expect index_of([
     "7 | Mar | 1741 | Oakley | Mary Reed",
