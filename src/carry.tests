@@ -46,6 +46,24 @@ test "a place's name may be split, repeated or dittoed after the break" {
   expect places(1, ["|||Oakley|->", each("->|||Oakley|a", "->|||do|a")]) == [:known("Oakley")]
 }
 
+test "however a place is split, writing its last words again doesn't change it" {
+  words = ["Upper", "Nether", "Stowey", "Magna"]
+  name = words.join(" ")
+  (cut, first, second) = (each(1..4), each(0..4), each(0..4))
+  expect places(1, [
+    "|||{words[..cut].join(" ")}|->",
+    "->|||{words[cut..].join(" ")}|->",
+    "->|||{words[first..].join(" ")}|->",
+    "->|||{words[second..].join(" ")}|a\n|||do|b",
+  ]) == [:known(name), :known(name)]
+}
+
+test "no other part of a place is dropped" {
+  part = each("wey", "r Stowey", "Nether", "stowey", "Stowey Magna", "Over Nether Stowey")
+  expect places(1, ["|||Nether Stowey|->", "->|||{part}|a"]) == [:known("Nether Stowey {part}")]
+  expect places(1, ["|||Stoke-on-Trent|->", "->|||Trent|a"]) == [:known("Stoke-on-Trent Trent")]
+}
+
 fn months(sources: [Str]) -> List<Value> { read_from(1, sources).map(entry => entry.values[1]) }
 
 test "a broken date joins the next one written, whether or not it's the entry's own" {

@@ -148,7 +148,10 @@ fn unbroken(pieces: [Text]) -> List<Text> {
 fn place_name(first: Str, later: [Text]) -> Text {
   var name = copy first
   for piece in later {
-    if piece != name { name = unbroken([name, piece]).join(" ") }
+    words = piece.words().list()
+    if name.words().list().last_items(words.size) != words {
+      name = unbroken([name, piece]).join(" ")
+    }
   }
 
   name

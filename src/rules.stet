@@ -141,7 +141,8 @@ pub spec fn Given.is_possible(self, column: Int) -> Bool {
 // Returns what two values make, when one comes after the other in an entry.
 spec fn together(start: [u8], rest: [u8], column: Int) -> [Reading] {
   if column >= date_column_count {
-    [Reading.known(if start == rest { start } else { joined(start, rest) })]
+    is_repeat = start == rest or start.ends_with([' '] + rest)
+    [Reading.known(if is_repeat { start } else { joined(start, rest) })]
   } else if is_broken(start) {
     [Reading.known(joined(start, rest))]
   } else {
