@@ -1,9 +1,7 @@
 # Notes
 
 ## Open questions about the spec
-1. Should a place's part be dropped if it repeats the part before it? Today it's compared with the
-   whole name so far, so `Nether`, `Stowey` and `Stowey` on three pages give `Nether Stowey Stowey`.
-2. Should `init` refuse a size that's below a saved page? Today, if book.json has been removed, it
+1. Should `init` refuse a size that's below a saved page? Today, if book.json has been removed, it
    takes the new size, and the later pages stay in the folder but are left out of the index.
 
 ## Rules that must always hold
@@ -45,6 +43,8 @@
   it by a ditto mark. With nothing after it in the entry, it keeps its `=` or hyphen.
 - Whether a date is broken goes by all of it so far, and not by its last part. So `17=` and `4-` give
   `174-`, which is whole, but `Sep=` and `-` give `Sep-`, which is still broken.
+- The parts of a place are compared exactly, so capitals matter, and only a plain space or a tab
+  counts as the space before a repeated part.
 - A `?` that a volunteer types is a value like any other, and leaves nothing unfinished.
 - Text that ends with a hyphen at a break keeps the hyphen, and gets no space after it.
 - After several missing pages, an entry is said to await the nearest.

@@ -91,9 +91,13 @@ however many pages an entry crosses:
 - Where the entry's own value is unknown, and printed as `?`, it and the ditto marks under it stay
   unfinished, whatever its later parts write.
 
-The parts of a place are joined unless they're the same, since `Nether` and `Stowey` may be one
-name. **So two spellings of a place run together:** `Oakley` and `Okeley` give `Oakley Okeley`, as do
-the ditto marks below. To mend that, correct the later page to have a ditto mark there.
+The parts of a place are joined, since `Nether` and `Stowey` may be one name. A later part adds
+nothing if the place so far is exactly that part, or ends with a space and then that part. So
+`Nether Stowey` and `Stowey` give `Nether Stowey`.
+
+**Everything else runs together:** `Ashby` and `by` give `Ashby by`, and `Oakley` and `Okeley` give
+`Oakley Okeley`, as do the ditto marks below. To mend that, correct the later page to have a ditto
+mark there.
 
 ## What's proved, and what's tested
 Proved, of the entries that are made from the parsed pages (src/index.stet and src/promises.stet):

@@ -336,10 +336,13 @@ fn filled_in(so_far: Value, cell: Cell, above: Value) -> Value {
   match (so_far, cell) {
     (:empty, :ditto) => above
     (:empty, :written(text)) => :known(text)
-    (:known(start), :written(rest)) if start != rest => :known(rejoined(start, rest))
+    (:known(start), :written(rest)) if not repeats_end(start, rest) => :known(rejoined(start, rest))
     else => so_far
   }
 }
+
+// Returns whether `part` is all of a place's name, or its last words.
+fn repeats_end(name: Str, part: Str) -> Bool { name == part or name.ends_with(" {part}") }
 
 // In a date such as "174-" or "1?-", the hyphen stands for something that can't be read.
 fn is_broken(date: Str) -> Bool {
