@@ -87,6 +87,23 @@ test "a wrong book, page or name is refused" with scenarios {
   })
 }
 
+fn too_small(highest: Int) -> CommandResult {
+  failure(1, "that's too few pages, since page {highest} is already claimed or submitted")
+}
+
+test "a book that has lost its book.json can't be started again too small" with scenarios {
+  with_book(5, () => {
+    for number in [1, 3] { _ = submit(number, "||||a") }
+    for number in [4, 5] { _ = output_of("claim b {number} --as Bob") }
+    _ = output_of("release b 5 --as Bob")
+    remove_file("b/book.json")
+
+    expect run_command("init b --pages 2") == too_small(4)
+    expect read_file("b/book.json") is none
+    expect output_of("init b --pages 4") == "The book has 4 pages.\n"
+  })
+}
+
 test "a damaged page is reported and not replaced, and stray files are ignored" with scenarios {
   with_book(3, () => {
     for name in ["1", "01.json", "1.json~", "4.json"] { write_file("b/pages/{name}", "?") }
