@@ -104,6 +104,65 @@ test "a book that has lost its book.json can't be started again too small" with 
   })
 }
 
+type PageState = untouched | released | claimed | submitted | being_corrected
+
+// There are enough pages for their files' names to sort differently from their numbers.
+test "whatever is in the folder, init refuses just the sizes that would hide a page" (
+  states: [PageState; 12],
+) with scenarios {
+  set_time_limit(120s)
+  with_book(states.size, () => {
+    var highest = 0
+    for at, state in states {
+      number = at + 1
+      if state is :submitted | :being_corrected { save_page(number, "||||a") }
+      if state is :released | :claimed | :being_corrected {
+        _ = output_of("claim b {number} --as Ann")
+      }
+
+      if state is :released { _ = output_of("release b {number} --as Ann") }
+      if state is not :untouched | :released { highest = number }
+    }
+
+    remove_file("b/book.json")
+    for size in 1..highest {
+      expect run_command("init b --pages {size}") == too_small(highest)
+      expect read_file("b/book.json") is none
+    }
+
+    _ = output_of("init b --pages {max(highest, 1)}")
+    submitted = states.count(state => state is :submitted | :being_corrected)
+    expect output_of("index b").count("| a\n") == submitted
+  })
+}
+
+test "init doesn't hide a page that it can't read, and ignores stray files" with scenarios {
+  with_book(3, () => {
+    remove_file("b/book.json")
+    for name in ["2.json", "3.json", "4", "04.json", "4.json~"] {
+      write_file("b/pages/{name}", "?")
+    }
+
+    denied: List<Text> = each([], ["b/pages/3.json"], ["b/pages"])
+    main_host().edit_disk((edit disk) => disk.denied = denied)
+    result = run_command("init b --pages 2")
+    expect result.exit_code == 3 and result.stderr.contains(denied.first() else "3.json is damaged")
+    expect read_file("b/book.json") is none
+
+    main_host().edit_disk((edit disk) => disk.denied = [])
+    expect output_of("init b --pages 3") == "The book has 3 pages.\n"
+  })
+}
+
+test "whatever fails, init doesn't hide a submitted page" with scenarios {
+  with_book(3, () => {
+    _ = submit(3, "||||a")
+    remove_file("b/book.json")
+    _ = simulate(() => run_command("init b --pages 2"))
+    expect read_file("b/book.json") is none
+  })
+}
+
 test "a damaged page is reported and not replaced, and stray files are ignored" with scenarios {
   with_book(3, () => {
     for name in ["1", "01.json", "1.json~", "4.json"] { write_file("b/pages/{name}", "?") }
