@@ -1,8 +1,9 @@
 # Notes
 
 ## Open questions about the spec
-1. Should `init` refuse a size that's below a saved page? Today, if book.json has been removed, it
-   takes the new size, and the later pages stay in the folder but are left out of the index.
+1. Should `index` warn of saved pages beyond the book's end? `init` can't cause that now, but an
+   earlier version could, and so can an edit of book.json. Today they're left out without a word,
+   until book.json is removed and `init` is run again.
 
 ## Rules that must always hold
 1. An entry that spans pages appears exactly once, even when both pages finish together, and no
@@ -17,6 +18,7 @@
 7. An entry's day, month or year is never two values run together, unless the first was marked as
    broken.
 8. A mark on README.md's list, alone in its column, is never taken as a value.
+9. `init` never starts a book that's too small for a page already submitted there.
 
 ## Other rules
 - The parts of an entry are joined only if both are marked. A marked part with no partner is kept
@@ -55,4 +57,6 @@
 - `index` and `status` wait for running commands to end, and need write access, for the lock.
 - A damaged page file stops the commands that read it, and is never overwritten. A join that's
   damaged or can't be read counts as open, and is made again if it can be. It never stops `index`.
+- With no book.json, `init` reads the pages beyond the size that it's given, from the highest down,
+  so a damaged one there stops it. A page that was only claimed and released doesn't count as taken.
 - No link inside the book's folder is followed.

@@ -61,6 +61,9 @@ A killed `claim` with no page may already have got one, so look at `status` firs
 `index` finishes any joins that were left open, or that an earlier version got wrong, so a book
 that's already started needs nothing submitted again.
 
+If book.json is lost, run `init` again. It refuses a size that's below a page that's submitted or
+claimed, and names the highest such page.
+
 The exit code is 1 for a refusal, 2 for a wrong command line, and 3 for trouble with a file.
 
 Files get the folder's permissions. For volunteers with separate accounts, give the folder their
@@ -129,6 +132,8 @@ Proved, of the rest:
   release it without force, and a submission succeeds only if the record then has its text.
 - A submission only counts as saved once that page's file has been saved with a sync. That the
   file then has the new text is only tested.
+- Where there's no book.json, `init` writes one only after it has read each page that it found beyond
+  that size, and none was submitted or claimed. Finding those pages' files is only tested.
 
 The proofs cover the calls that return, and stop at the files and at the commands that pass these
 results on. That the pages are passed to the index in book order is checked on every call.

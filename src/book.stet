@@ -29,6 +29,7 @@ pub program_only type Book { folder: io.Folder, pub readonly page_count: PageNum
 pub type Problem =
   | not_a_book
   | other_book(page_count: PageNumber)
+  | too_small(highest_taken: PageNumber)
   | no_such_page(page_count: PageNumber)
   | no_free_page
   | not_submitted
@@ -46,17 +47,38 @@ pub data Survey { pages: List<(PageNumber, Page)>, open_joins: List<PageNumber> 
 
 // Succeeds if the same book is already there, so that it can be run again after a crash.
 pub fn create(path: Path, page_count: PageNumber) {
+  // No book is started until each page's file beyond its end has been read, and found to be free.
+  claim before io.Folder.save(_, _, _, _, _) {
+    read_json<Description> returned some(_)
+      or any Book.file_numbers(_) returned numbers {
+        every number in numbers { number <= page_count or was_found_free(number) }
+      }
+  }
+
   book = Book { folder: io.Folder.open_or_create(path), page_count }
   adopt_permissions(book.folder)
   for name in ["joins", "locks", "pages"] { book.folder.make_folders(name) }
 
   _lock = book.lock("book")
-  if read_json<Description>(book.folder, description_file) is some(existing)
-      and existing.page_count != page_count {
-    fail Problem.other_book(existing.page_count)
+  if read_json<Description>(book.folder, description_file) is some(existing) {
+    if existing.page_count != page_count { fail Problem.other_book(existing.page_count) }
+  } else {
+    // The pages may have outlived their book.json.
+    numbers = book.file_numbers()
+    for at, number in reverse numbers {
+      invariant every later in numbers[at..] { later <= page_count or was_found_free(later) }
+
+      if number > page_count and not book.page(number).is_free() { fail Problem.too_small(number) }
+    }
   }
 
   book.folder.save(description_file, file_text(Description { page_count }))
+}
+
+spec fn was_found_free(number: PageNumber) -> Bool {
+  any Book.page(_, asked) returned page {
+    asked == number and page.submission is none and page.holder is none
+  }
 }
 
 pub fn open(path: Path) -> Book {
@@ -302,13 +324,17 @@ fn Book.saved_joins(self, pages: [FinishedPage]) -> Map<PageNumber, Join> {
 
 fn join_file(left: PageNumber) -> Text { "joins/{left}.json" }
 
-// Other names are passed over, such as an editor's backups and the hidden files of unfinished
-// saves.
 fn Book.saved_numbers(self) -> List<PageNumber> {
+  @file_numbers().filter(number => number <= @page_count)
+}
+
+// Returns the numbers of the pages' files in order, even those beyond the book's end. Other names
+// are passed over, such as an editor's backups and the hidden files of unfinished saves.
+fn Book.file_numbers(self) -> List<PageNumber> {
   var numbers = List<PageNumber>()
   for name in @folder.list_names("pages") {
     number = name.trim_suffix(".json").to_int() else continue
-    if 1 <= number <= @page_count and name == "{number}.json" { numbers.push(number) }
+    if number >= 1 and name == "{number}.json" { numbers.push(number) }
   }
 
   numbers.sorted()

@@ -81,6 +81,8 @@ fn problem_text(problem: book.Problem) -> Text {
   match problem {
     :not_a_book => "that folder has no book in it (start one with init)"
     :other_book(count) => "that folder already has a book, of {count.with_noun("page")}"
+    :too_small(number) =>
+      "that's too few pages, since page {number} is already claimed or submitted"
     :no_such_page(count) => "the book has only {count.with_noun("page")}"
     :no_free_page => "there's no free page"
     :not_submitted => "that page hasn't been submitted"
