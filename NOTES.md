@@ -1,9 +1,7 @@
 # Notes
 
 ## Open questions about the spec
-1. Should `index` warn of saved pages beyond the book's end? `init` can't cause that now, but an
-   earlier version could, and so can an edit of book.json. Today they're left out without a word,
-   until book.json is removed and `init` is run again.
+None.
 
 ## Rules that must always hold
 1. An entry that spans pages appears exactly once, even when both pages finish together, and no
@@ -19,10 +17,12 @@
    broken.
 8. A mark on README.md's list, alone in its column, is never taken as a value.
 9. `init` never starts a book that's too small for a page already submitted there.
+10. Nothing crosses a loss: no ditto mark is filled in, and no entry is joined, across one.
+11. A book with no `lost` line gives every answer as it did before losses could be marked.
 
 ## Other rules
 - The parts of an entry are joined only if both are marked. A marked part with no partner is kept
-  out of the finished entries, and listed as needing a correction.
+  out of the finished entries, and listed as needing a correction, unless its arrow meets a loss.
 - A ditto mark under an empty cell repeats the nearest value above it in its column.
 - Anyone who claims a page may correct it. A volunteer's name is a label and not a login, so the
   folder's permissions are the only access control.
@@ -41,6 +41,13 @@
 - Ditto marks and split entries pass over a blank page. Empty input is refused, and isn't a blank page.
 - While a split entry's first part is missing, all four columns await that page, as do ditto marks
   under them.
+- `lost`, like `blank`, has no capitals and no arrow. Comments and empty lines may stand between it
+  and an entry's arrow. The refusals of other arrows are worded as on a page with no loss.
+- An entry beside a loss, with no arrow toward it, is taken to be whole, and its empty cells stay so.
+- If an entry's first cell in a column is a ditto mark that meets a loss, the entry and the ditto
+  marks under it have `?` there, whatever its later parts write.
+- A join doesn't list a part whose arrow meets a loss on its own page, unless its entry crosses that
+  break. A part that begins at a loss and runs on is listed under the join where its entry ends.
 - A broken day, month or year joins the next one even if the two are the same, or if the entry got
   it by a ditto mark. With nothing after it in the entry, it keeps its `=` or hyphen.
 - Whether a date is broken goes by all of it so far, and not by its last part. So `17=` and `4-` give
@@ -54,7 +61,9 @@
 - A page that's being corrected stays in the index with its old text until the new one is submitted.
 - Sending your last text for a page again succeeds without a claim, and changes nothing, unless it's
   a text that an earlier version took and this one refuses.
-- `index` and `status` wait for running commands to end, and need write access, for the lock.
+- `index`, `losses` and `status` wait for running commands to end, and need write access, for the
+  lock. `losses` reads only the pages, and leaves any open join as it is.
+- In `losses`, an entry with no date gives an empty side, and a blank page doesn't end a stretch.
 - A damaged page file stops the commands that read it, and is never overwritten. A join that's
   damaged or can't be read counts as open, and is made again if it can be. It never stops `index`.
 - With no book.json, `init` reads the pages beyond the size that it's given, from the highest down,

@@ -64,6 +64,10 @@ that's already started needs nothing submitted again.
 If book.json is lost, run `init` again. It refuses a size that's below a page that's submitted or
 claimed, and names the highest such page.
 
+Pages beyond the book's end are left out without a warning. An earlier version's `init` could leave
+a book too small for its pages, and so can an edit of book.json. To mend that, remove book.json and
+run `init` again with the right size.
+
 The exit code is 1 for a refusal, 2 for a wrong command line, and 3 for trouble with a file.
 
 Files get the folder's permissions. For volunteers with separate accounts, give the folder their
