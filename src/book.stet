@@ -206,11 +206,11 @@ fn Book.page(self, number: PageNumber) -> Page {
 
 fn Book.finished_page(self, number: PageNumber) -> FinishedPage? {
   submission = try @page(number).submission
-  lines = transcription.parse(submission.source, is_saved: true) catch e {
+  items = transcription.parse(submission.source, is_saved: true) catch e {
     fail Damaged { file: @folder.name_of(page_file(number)), reason: e.mistake.message }
   }
 
-  FinishedPage { number, revision: submission.revision, lines }
+  FinishedPage { number, revision: submission.revision, items }
 }
 
 fn page_file(number: PageNumber) -> Text { "pages/{number}.json" }

@@ -1,6 +1,6 @@
 // Reads lines in book order, filling in ditto marks and putting split entries together.
 import ./rules { Given, History, joined, reading }
-import ./transcription { Cell, Line, column_count, date_column_count }
+import ./transcription { Cell, Item, Line, column_count, date_column_count }
 
 pub type PageNumber = Int where it >= 1
 
@@ -10,12 +10,14 @@ pub type Value =
   | known(Text)
   | awaiting(PageNumber)  // It depends on this page, which hasn't been submitted.
   | nothing_above         // It's a ditto mark with no value before it in the whole book.
+  | lost(PageNumber)      // It's a ditto mark that meets a loss on this page.
 
 // Whether an entry's beginning, or its ending, has been seen.
 pub type Edge =
   | found
   | awaiting(PageNumber)
-  | unmatched  // There's an arrow on one side of the break only.
+  | unmatched         // There's an arrow on one side of the break only.
+  | lost(PageNumber)  // Its arrow meets a loss on this page.
 
 pub data Part { page: PageNumber, line: Line }
 
@@ -30,7 +32,8 @@ pub data Entry {
 pub data Carry {
   above: [Value; column_count],  // What a ditto mark stands for in each column.
   unfinished: Entry? = none,     // The last entry, if it runs on.
-  missing: PageNumber? = none,   // The missing page, if no line has been read since it.
+  missing: PageNumber? = none,   // The missing page, if nothing has been read since it.
+  lost: PageNumber? = none,      // The page of the last loss, if nothing has been read since it.
 }
 
 // Every line that has been read, whether its entry has ended or still runs on.
@@ -40,16 +43,16 @@ pub spec fn Carry.parts_read(self, entries: [Entry]) -> [Part] {
 
 pub spec fn parts_of(entries: [Entry]) -> [Part] { entries.flat_map(entry => entry.parts) }
 
-pub spec fn parts_on(page: PageNumber, lines: [Line]) -> [Part] {
-  lines.map(line => Part { page, line })
+pub spec fn parts_on(page: PageNumber, items: [Item]) -> [Part] {
+  items.flat_map(item => if item is :line(line) { [Part { page, line }] } else { [] })
 }
 
 pub spec fn Entry.continues(self) -> Bool { @parts.first() is some(part) and part.line.continues }
 pub spec fn Entry.runs_on(self) -> Bool { @parts.last() is some(part) and part.line.runs_on }
 
-// One entry is listed as two, and not for want of a page between them.
+// One entry is listed as two, with neither a missing page nor a loss between them.
 pub spec fn is_divided(first: Entry, second: Entry) -> Bool {
-  first.runs_on() and second.continues() and first.ending is not :awaiting(_)
+  first.runs_on() and second.continues() and first.ending is not :awaiting(_) | :lost(_)
 }
 
 pub spec fn has_none_divided(entries: [Entry]) -> Bool {
@@ -62,8 +65,9 @@ pub spec fn Carry.keeps_whole(self, entries: [Entry]) -> Bool {
     some(open) => open.parts.size > 0
       and open.ending is :found
       and not (entries.last() is some(last) and is_divided(last, open))
-    none =>
-      not (entries.last() is some(last) and last.runs_on() and last.ending is not :awaiting(_))
+    none => not (entries.last() is some(last)
+      and last.runs_on()
+      and last.ending is not :awaiting(_) | :lost(_))
   }
 }
 
@@ -123,9 +127,10 @@ pub spec fn Carry.keeps_first_dates(self, entries: [Entry]) -> Bool {
 pub spec fn Carry.follows(self, history: History) -> Bool {
   (every column in 0..column_count { reading(@above[column]) == history.above(column) })
     and match history {
-      :nothing => @missing is none and @unfinished is none
-      :gap(_, _, last) => @missing == last and @unfinished is none
-      :entry(before, parts) => @missing is none and match @unfinished {
+      :nothing => @missing is none and @lost is none and @unfinished is none
+      :gap(_, _, last) => @missing == last and @lost is none and @unfinished is none
+      :loss(_, page) => @missing is none and @lost == page and @unfinished is none
+      :entry(before, parts) => @missing is none and @lost is none and match @unfinished {
         some(open) =>
           open.runs_on() and open.ending is :found and before.is_followed_by(open, parts)
         none => not rules.runs_on(parts)
@@ -160,23 +165,34 @@ pub fn Carry.fresh(page: PageNumber) -> Carry {
 }
 
 // Adds the entries that end on this page to `entries`.
-pub fn Carry.read_page(edit self, page: PageNumber, lines: [Line], edit entries: List<Entry>) {
-  claim @parts_read(entries) == (old self).parts_read(old entries) + parts_on(page, lines)
+pub fn Carry.read_page(edit self, page: PageNumber, items: [Item], edit entries: List<Entry>) {
+  claim @parts_read(entries) == (old self).parts_read(old entries) + parts_on(page, items)
   claim if (old self).keeps_whole(old entries) { @keeps_whole(entries) }
   claim if (old self).keeps_whole(old entries) { adds_none_awaiting(old entries, entries) }
   claim if (old self).keeps_first_dates(old entries) { @keeps_first_dates(entries) }
   claim if (old self).keeps_to_arrows(old entries) { @keeps_to_arrows(entries) }
   claim every history: History {
-    if (old self).follows(history) { @follows(history.with_lines(page, lines)) }
+    if (old self).follows(history) { @follows(history.with_items(page, items)) }
   }
 
   claim every history: History {
     if (old self).has_read(history, old entries) {
-      @has_read(history.with_lines(page, lines), entries)
+      @has_read(history.with_items(page, items), entries)
     }
   }
 
-  for line in lines { @read_line(page, line, edit entries) }
+  for item in items {
+    match item {
+      :line(line) => @read_line(page, line, edit entries)
+      :loss => @read_loss(page, edit entries)
+    }
+  }
+}
+
+// Nothing from before a loss is carried past it.
+fn Carry.read_loss(edit self, page: PageNumber, edit entries: List<Entry>) {
+  @cut_off(:lost(page), edit entries)
+  self = Carry { above: [Value.lost(page); column_count], lost: page }
 }
 
 // Adds the entry that runs on, if there is one, because the rest of it isn't there to be read.
@@ -260,7 +276,7 @@ fn Carry.read_line(edit self, page: PageNumber, line: Line, edit entries: List<E
     }
   }
 
-  var entry = @unfinished.take() else new_entry(line.continues, @missing)
+  var entry = @unfinished.take() else new_entry(line.continues, @missing, @lost)
   entry.parts.push(Part { page, line })
   for column in 0..column_count {
     read_cell(column, line.cells[column], edit entry.values[column], edit @above[column])
@@ -282,6 +298,7 @@ fn Carry.read_line(edit self, page: PageNumber, line: Line, edit entries: List<E
   }
 
   @missing = none
+  @lost = none
   if line.runs_on { @unfinished = entry } else { entries.push(entry) }
 }
 
@@ -294,7 +311,7 @@ spec fn Carry.is_unknown(self, column: Int) -> Bool {
     and not (@unfinished is some(entry) and entry.values[column] is :known(_))
 }
 
-fn new_entry(continues: Bool, missing: PageNumber?) -> Entry {
+fn new_entry(continues: Bool, missing: PageNumber?, lost: PageNumber?) -> Entry {
   // The missing page may have the start of any column, such as the first word of a place's name.
   if continues and missing is some(page) {
     return Entry {
@@ -304,7 +321,15 @@ fn new_entry(continues: Bool, missing: PageNumber?) -> Entry {
     }
   }
 
-  beginning: Edge = if continues { :unmatched } else { :found }
+  // A lost beginning will never come, so the entry gets what its surviving parts give.
+  beginning: Edge = if not continues {
+    :found
+  } else if lost is some(page) {
+    :lost(page)
+  } else {
+    :unmatched
+  }
+
   Entry { parts: [], values: [Value.empty; column_count], beginning }
 }
 

@@ -99,6 +99,22 @@ test "an arrow on one side of a break joins nothing" {
   expect read_from(2, ["||||a", "->||||b"]).map(entry => entry.beginning) == [:found, :unmatched]
 }
 
+test "a ditto mark stops at the nearest loss or missing page" {
+  expect places(1, ["|||Oakley|a\nlost", "lost\n||||b", "blank", "|||do|c\n|||Ashby|d\n|||do|e"])
+    == [:known("Oakley"), :empty, :lost(2), :known("Ashby"), :known("Ashby")]
+  expect places(5, ["|||do|a\nlost\n|||do|b"]) == [:awaiting(4), :lost(5)]
+}
+
+test "arrows that meet a loss name the nearest, and join nothing" {
+  entries = read_from(1, ["||||a ->", "blank", "lost", "lost", "blank", "->||||b", "->||||c"])
+  expect entries.map(entry => (entry.beginning, entry.ending))
+    == [(:found, :lost(3)), (:lost(4), :found), (:unmatched, :found)]
+}
+
+test "a later part doesn't settle a ditto mark that meets a loss" {
+  expect months(["lost\n->|do|||->", "->|Apr|||a\n|do|||b"]) == [:lost(1), :lost(1)]
+}
+
 expect rejoined("son of", "John") == "son of John"
 expect rejoined("Wil=", "liam") == "William"
 expect rejoined("Stoke-", "on-Trent") == "Stoke-on-Trent"

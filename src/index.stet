@@ -4,7 +4,7 @@ import ./join { FinishedPage, follows_on }
 import ./rules { history, is_index_of, last_number }
 
 spec fn all_parts(pages: [FinishedPage]) -> [Part] {
-  pages.flat_map(page => parts_on(page.number, page.lines))
+  pages.flat_map(page => parts_on(page.number, page.items))
 }
 
 spec fn awaits_only_missing(found: [Entry], pages: [FinishedPage], page_count: Int) -> Bool {
@@ -27,7 +27,7 @@ pub fn entries(pages: [FinishedPage], page_count: PageNumber) -> List<Entry> {
   // Every line of every finished page is in exactly one entry, in order.
   claim parts_of(result) == all_parts(pages)
 
-  // Parts whose arrows meet are one entry, unless a page between them is missing.
+  // Parts whose arrows meet are one entry, unless there's a missing page or a loss between them.
   claim has_none_divided(result) and awaits_only_missing(result, pages, page_count)
 
   // Lines are never joined without an arrow on both sides, and an arrow with no partner is noted.
@@ -54,7 +54,7 @@ pub fn entries(pages: [FinishedPage], page_count: PageNumber) -> List<Entry> {
     }
 
     if not follows_on(pages, at) { carry = Carry.fresh(page.number) }
-    carry.read_page(page.number, page.lines, edit found)
+    carry.read_page(page.number, page.items, edit found)
 
     if page.number == page_count {
       carry.cut_off(:unmatched, edit found)

@@ -3,9 +3,9 @@
 import json { Json }
 import ./carry { Carry, Entry, PageNumber, one_carry_follows }
 import ./rules { History, history }
-import ./transcription { Line }
+import ./transcription { Item }
 
-pub data FinishedPage { number: PageNumber, revision: Int, lines: List<Line> }
+pub data FinishedPage { number: PageNumber, revision: Int, items: List<Item> }
 
 // Raise this whenever the same pages would carry something else, so older joins aren't trusted.
 const current_rules = 3
@@ -26,7 +26,7 @@ pub fn between(arriving: Carry, left: FinishedPage, right: FinishedPage) -> Join
   claim result.has_current_rules()
   claim every before: History {
     if arriving.follows(before) {
-      result.carried.follows(before.with_lines(left.number, left.lines))
+      result.carried.follows(before.with_items(left.number, left.items))
     }
   }
 
@@ -42,14 +42,14 @@ pub fn between(arriving: Carry, left: FinishedPage, right: FinishedPage) -> Join
 // Returns what's carried from a page, given what was carried to it.
 pub fn across(arriving: Carry, page: FinishedPage) -> Carry {
   var carried = copy arriving, ended = List<Entry>()
-  carried.read_page(page.number, page.lines, edit ended)
+  carried.read_page(page.number, page.items, edit ended)
   carried
 }
 
 // Returns the entry that this join completes, or a part that it finds no partner for.
 pub fn Join.entries_at_break(self, right: FinishedPage) -> List<Entry> {
   var carry = copy @carried, ended = List<Entry>()
-  carry.read_page(right.number, right.lines, edit ended)
+  carry.read_page(right.number, right.items, edit ended)
   ended.filter(entry => entry.parts[0].page < right.number or entry.beginning is :unmatched)
 }
 

@@ -5,7 +5,7 @@ import ./carry { Edge, Entry, PageNumber, Part, parts_of }
 import ./index { entries }
 import ./join { FinishedPage }
 import ./rules { History, Reading, given, history, is_index_of, last_cut, last_number }
-import ./transcription { Line, column_count, date_column_count }
+import ./transcription { Item, column_count, date_column_count }
 
 spec fn is_book(pages: [FinishedPage], page_count: PageNumber) -> Bool {
   (every at in 0..pages.size { pages[at].number <= page_count })
@@ -19,7 +19,7 @@ pub proof fn only_latest_lines_matter(
   page_count: PageNumber,
 ) {
   require is_book(a, page_count), is_book(b, page_count), a.size == b.size
-  require every at in 0..a.size { a[at].number == b[at].number and a[at].lines == b[at].lines }
+  require every at in 0..a.size { a[at].number == b[at].number and a[at].items == b[at].items }
 
   claim entries(a, page_count) == entries(b, page_count)
 

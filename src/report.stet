@@ -1,9 +1,10 @@
 // The text that the commands print.
+import arrays
 import ./book { Stitch, Survey }
 import ./carry { Entry, PageNumber, Part, Value, rejoined }
 import ./page { Page }
 import ./rules { joined }
-import ./transcription { Column }
+import ./transcription { Column, column_count }
 
 spec fn is_finished(entry: Entry) -> Bool {
   entry.beginning is :found
@@ -85,9 +86,16 @@ fn entry_line(entry: Entry) -> Text {
   if entry.beginning is not :found { text = "-> {text}" }
   if entry.ending is not :found { text += " ->" }
 
-  line = "{pages} | {date_and_place(entry.values)} | {text}"
+  line = "{pages} | {date_and_place(shown_values(entry))} | {text}"
   reasons = lacks(entry)
   if reasons.is_empty() { line } else { "{line} | {reasons.join("; ")}" }
+}
+
+// Where an entry's beginning is lost, so is whatever that had in the columns that the rest leaves
+// empty.
+fn shown_values(entry: Entry) -> [Value; column_count] {
+  :lost(page) = entry.beginning else return entry.values
+  arrays.map(entry.values, value => if value is :empty { Value.lost(page) } else { value })
 }
 
 fn date_and_place(values: [Value]) -> Text {
@@ -99,7 +107,7 @@ fn value_text(value: Value) -> Text {
   match value {
     :empty => ""
     :known(text) => text
-    :awaiting(_) | :nothing_above => "?"
+    :awaiting(_) | :nothing_above | :lost(_) => "?"
   }
 }
 
@@ -112,6 +120,7 @@ fn lacks(entry: Entry) -> List<Text> {
     :found => {}
     :awaiting(page) => reasons.push("awaits page {page}")
     :unmatched => reasons.push("no earlier page has its beginning")
+    :lost(page) => reasons.push("lost on page {page}")
   }
 
   for column in Column.all {
@@ -119,6 +128,7 @@ fn lacks(entry: Entry) -> List<Text> {
       :empty | :known(_) => {}
       :awaiting(page) => _ = reasons.push_unique("awaits page {page}")
       :nothing_above => reasons.push("no {column.name} above its ditto mark")
+      :lost(page) => _ = reasons.push_unique("lost on page {page}")
     }
   }
 
@@ -126,6 +136,7 @@ fn lacks(entry: Entry) -> List<Text> {
     :found => {}
     :awaiting(page) => reasons.push("awaits page {page}")
     :unmatched => reasons.push("no later page has its ending")
+    :lost(page) => _ = reasons.push_unique("lost on page {page}")
   }
 
   reasons

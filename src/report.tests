@@ -8,7 +8,7 @@ fn index_of(sources: [Str]) -> Text {
   var pages = List<FinishedPage>()
   for at, source in sources {
     if source.is_empty() { continue }
-    pages.push(FinishedPage { number: at + 1, revision: 1, lines: transcription.parse(source) })
+    pages.push(FinishedPage { number: at + 1, revision: 1, items: transcription.parse(source) })
   }
 
   index(indexing.entries(pages, sources.size), pages.map(page => page.number), sources.size)
@@ -128,6 +128,27 @@ test "what no missing page could mend is listed too" {
 test "a question mark that a volunteer types is a value like any other" {
   expect index_of(["?|Mar|||a", "do|do|||b"])
     .starts_with("1 | ? Mar |  | a\n2 | ? Mar |  | b\n\n2 ")
+}
+
+// Returns the index's entries, whichever section they're in.
+fn entries_of(sources: [Str]) -> List<Text> {
+  index_of(sources).lines().filter(line => line.contains("|")).map(line => copy line)
+}
+
+test "an entry whose beginning is lost has what its parts give, and ? where they give nothing" {
+  expect entries_of(["7|Mar|1742|Oakley|a ->\nlost\n->|tember|||b ->", "->|||Elm|c\n2|do|||d"]) == [
+    "2 | 2 tember |  | d",
+    "1 | 7 Mar 1742 | Oakley | a -> | lost on page 1",
+    "1-2 | ? tember ? | Elm | -> b c | lost on page 1",
+  ]
+}
+
+test "reasons keep their order, and none is given twice" {
+  expect entries_of(["lost", "do||do||a ->", "lost\n->do||||b ->\nlost\n|do|||c ->\nlost"]) == [
+    "2 | ? ? |  | a -> | lost on page 1; lost on page 3",
+    "3 | ? ? ? | ? | -> b -> | lost on page 3",
+    "3 | ? |  | c -> | lost on page 3",
+  ]
 }
 
 expect index_of(["", ""]) == "0 finished, 0 unfinished. Pages missing: 1-2.\n"

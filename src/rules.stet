@@ -2,16 +2,17 @@
 // forward, these look backward from each entry, as a reader would. They call none of its code.
 import ./carry { Edge, Entry, PageNumber, Part, Value }
 import ./join { FinishedPage }
-import ./transcription { Cell, Line, column_count, date_column_count }
+import ./transcription { Cell, Item, column_count, date_column_count }
 
 // A book as far as it has been read, from its last entry backward.
 pub spec type History =
   | nothing
   | gap(before: History, first: PageNumber, last: PageNumber)  // These pages are missing.
+  | loss(before: History, page: PageNumber)
   | entry(before: History, parts: [Part])
 
 // A Value whose text may be of any length.
-pub spec type Reading = empty | known([u8]) | awaiting(Int) | nothing_above
+pub spec type Reading = empty | known([u8]) | awaiting(Int) | nothing_above | lost(Int)
 
 pub spec fn reading(value: Value) -> Reading {
   match value {
@@ -19,14 +20,15 @@ pub spec fn reading(value: Value) -> Reading {
     :known(text) => :known(text.bytes)
     :awaiting(page) => :awaiting(page)
     :nothing_above => :nothing_above
+    :lost(page) => :lost(page)
   }
 }
 
-// Only the pages' numbers and lines come into this.
+// Only the pages' numbers, lines and losses come into this.
 pub spec fn history(pages: [FinishedPage]) -> History {
   last = pages.last() else return :nothing
   earlier = pages[..pages.size - 1]
-  history(earlier).with_gap(last_number(earlier), last.number).with_lines(last.number, last.lines)
+  history(earlier).with_gap(last_number(earlier), last.number).with_items(last.number, last.items)
 }
 
 pub spec fn last_number(pages: [FinishedPage]) -> Int { pages.last()?.number else 0 }
@@ -35,9 +37,13 @@ pub spec fn History.with_gap(self, previous: Int, next: PageNumber) -> History {
   if 0 <= previous < next - 1 { :gap(self, previous + 1, next - 1) } else { self }
 }
 
-pub spec fn History.with_lines(self, page: PageNumber, lines: [Line]) -> History {
-  line = lines.last() else return self
-  @with_lines(page, lines[..lines.size - 1]).with_part(Part { page, line })
+pub spec fn History.with_items(self, page: PageNumber, items: [Item]) -> History {
+  item = items.last() else return self
+  before = @with_items(page, items[..items.size - 1])
+  match item {
+    :line(line) => before.with_part(Part { page, line })
+    :loss => :loss(before, page)
+  }
 }
 
 pub spec fn History.with_part(self, part: Part) -> History {
@@ -56,6 +62,7 @@ pub spec fn History.is_listed_by(self, entries: [Entry], cut: Edge) -> Bool {
   match self {
     :nothing => entries.is_empty()
     :gap(before, first, _) => before.is_listed_by(entries, :awaiting(first))
+    :loss(before, page) => before.is_listed_by(entries, :lost(page))
     :entry(before, parts) => entries.last() is some(last)
       and before.is_followed_by(last, parts)
       and last.ending == (if runs_on(parts) { cut } else { Edge.found })
@@ -74,16 +81,21 @@ pub spec fn History.is_followed_by(self, entry: Entry, parts: [Part]) -> Bool {
 
 pub spec fn History.beginning(self, parts: [Part]) -> Edge {
   if not continues(parts) { return :found }
-  if self is :gap(_, _, last) { :awaiting(last) } else { :unmatched }
+  match self {
+    :gap(_, _, last) => :awaiting(last)
+    :loss(_, page) => :lost(page)
+    :nothing | :entry(_, _) => :unmatched
+  }
 }
 
-// A ditto mark repeats the last value of the nearest entry that has one, but stops at a gap.
+// A ditto mark repeats the last value of the nearest entry with one, but stops at a gap or a loss.
 pub spec fn History.above(self, column: Int) -> Reading {
   claim result is not :empty
 
   match self {
     :nothing => :nothing_above
     :gap(_, _, last) => :awaiting(last)
+    :loss(_, page) => :lost(page)
     :entry(before, parts) =>
       given(parts, column, before.beginning(parts), before.above(column)).below()
   }

@@ -1,16 +1,20 @@
-// The text that a volunteer types for one page. Each line is an entry, or a part of one:
+// The text that a volunteer types for one page. Each line is an entry, a part of one, or a loss:
 //
 //     -> |     |      |        | Smith, weaver
 //     7  | Mar | 1742 | Oakley | Mary, daughter of Thomas Reed
+//     lost
 //     9  | "   | "    | "      | John, son of ->
 import unicode
 
-// Marks an entry that comes from the previous page, or goes on to the next.
+// Marks an entry that comes from the previous page or a loss, or goes on to the next.
 const arrow = "->"
 
 // The whole transcription of a page with no entries. Empty input isn't taken for one, since ditto
 // marks are carried across a blank page, and an empty file is more likely to be a mistake.
 const blank_page = "blank"
+
+// Stands where something has been torn out or can't be read.
+const loss_mark = "lost"
 
 // README.md lists these too. Any that's added changes what the saved joins should carry.
 const ditto_marks: List<Text> = [
@@ -43,9 +47,11 @@ pub type Cell = empty | ditto | written(Text)
 pub data Line {
   cells: [Cell; column_count],
   text: Text,
-  continues: Bool = false,  // The entry began on an earlier page.
-  runs_on: Bool = false,    // The entry goes on to a later page.
+  continues: Bool = false,  // The entry began on an earlier page, or in a loss.
+  runs_on: Bool = false,    // The entry goes on to a later page, or into a loss.
 }
+
+pub type Item = line(Line) | loss
 
 pub table Mistake | message: Str {
   no_entries      | "there are no entries (for a blank page, write the word blank)"
@@ -63,7 +69,7 @@ pub data Invalid { line_number: Int, mistake: Mistake }
 
 // A page that `is_saved` isn't searched for partial ditto marks or hidden entries, since earlier
 // versions took those.
-pub fn parse(source: Str, is_saved: Bool = false) -> List<Line> {
+pub fn parse(source: Str, is_saved: Bool = false) -> List<Item> {
   // Only a blank page has fewer lines than were typed.
   claim if succeeds {
     content_rows(source, is_saved) returns rows
@@ -72,8 +78,10 @@ pub fn parse(source: Str, is_saved: Bool = false) -> List<Line> {
 
   // A ditto mark that's alone in its column is never taken as a value.
   claim if succeeds {
-    every line in result {
-      every cell in line.cells { not (cell is :written(text) and is_ditto_mark(text)) }
+    every item in result {
+      if item is :line(line) {
+        every cell in line.cells { not (cell is :written(text) and is_ditto_mark(text)) }
+      }
     }
   }
 
@@ -81,9 +89,16 @@ pub fn parse(source: Str, is_saved: Bool = false) -> List<Line> {
   if rows.is_empty() { fail Invalid { line_number: 1, mistake: :no_entries } }
   if rows.size == 1 and rows[0].text == blank_page { return [] }
 
-  var lines = List<Line>()
+  var items = List<Item>()
   for at, row in rows {
-    line = parse_line(row.text, is_first: at == 0, is_last: at == rows.size - 1) catch mistake {
+    if row.text == loss_mark {
+      items.push(:loss)
+      continue
+    }
+
+    may_continue = at == 0 or rows[at - 1].text == loss_mark
+    may_run_on = at == rows.size - 1 or rows[at + 1].text == loss_mark
+    line = parse_line(row.text, may_continue, may_run_on) catch mistake {
       fail Invalid { line_number: row.number, mistake }
     }
 
@@ -91,10 +106,10 @@ pub fn parse(source: Str, is_saved: Bool = false) -> List<Line> {
       fail Invalid { line_number: row.number, mistake: :partial_ditto }
     }
 
-    lines.push(line)
+    items.push(:line(line))
   }
 
-  lines
+  items
 }
 
 data Row { number: Int, text: Text }
@@ -125,11 +140,11 @@ fn may_hide_entry(row: Str) -> Bool {
   rest.count("|") >= column_count and rest.chars.first() is some(next) and not next.is_space()
 }
 
-fn parse_line(row: Str, is_first: Bool, is_last: Bool) -> Line {
+fn parse_line(row: Str, may_continue: Bool, may_run_on: Bool) -> Line {
   if row == blank_page { fail Mistake.not_blank }
   (continues, runs_on) = (row.starts_with(arrow), row.ends_with(arrow))
-  if continues and not is_first { fail Mistake.late_arrow }
-  if runs_on and not is_last { fail Mistake.early_arrow }
+  if continues and not may_continue { fail Mistake.late_arrow }
+  if runs_on and not may_run_on { fail Mistake.early_arrow }
 
   fields = row.trim_prefix(arrow).trim_suffix(arrow).split('|').list()
   [day, month, year, place, rest] = fields else fail Mistake.column_count

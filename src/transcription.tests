@@ -8,8 +8,14 @@ const sample = """
   9 | " | do. | | John, son of ->
   """
 
+// Parses a page that has no losses.
+fn parse_lines(source: Str, is_saved: Bool = false) -> List<Line> {
+  parse(source, is_saved)
+    .map(item => if item is :line(line) { line } else { panic("it has a loss") })
+}
+
 test "a page is read line by line" {
-  expect parse(sample) == [
+  expect parse_lines(sample) == [
     Line { cells: [:empty, :empty, :empty, :empty], text: "Smith, weaver", continues: true },
     Line {
       cells: [:written("7"), :written("Mar"), :written("1742"), :written("Nether Stowey")],
@@ -39,25 +45,25 @@ test "a mark on the README's list is never a value, in any column of a new or a 
   (mark, column, pad) = (each(listed_marks()), each(0..column_count), each(Padding.all).text)
   var cells = List<Text>.filled(column_count, "")
   cells[column] = "{pad}{each(mark, mark.upper_ascii())}{pad}"
-  expect parse("{cells.join("|")}|a", is_saved: each(false, true))[0].cells[column] == :ditto
+  expect parse_lines("{cells.join("|")}|a", is_saved: each(false, true))[0].cells[column] == :ditto
 }
 
 test "nothing but the README's list counts as a ditto mark" {
   expect ditto_marks.sorted() == listed_marks().sorted()
 
   text = each("id.", "'42", "St James’", "Little\"", "’", ",", "-", "dº", "d°.", "\"\"\"")
-  expect parse("|||{text}|a")[0].cells[3] == :written(text)
+  expect parse_lines("|||{text}|a")[0].cells[3] == :written(text)
 }
 
 expect parse_cell("Vila do Conde") == :written("Vila do Conde")
 expect parse("# Nothing here.\nblank\n") == []
 
 test "one line can be the middle of an entry" {
-  expect parse("-> | | | | ->")
+  expect parse_lines("-> | | | | ->")
     == [Line { cells: [:empty, :empty, :empty, :empty], text: "", continues: true, runs_on: true }]
 }
 
-// Ordinary words that look like a ditto mark, a comment, an arrow or a blank page.
+// Ordinary words that look like a ditto mark, a comment, an arrow, a blank page or a loss.
 table Word   | text: Str {
   ditto_like | "Dover"
   with_do    | "Vila do Conde"
@@ -66,6 +72,7 @@ table Word   | text: Str {
   hyphened   | "Stoke-"
   with_arrow | "a -> b"
   blank      | "blank"
+  lost       | "lost"
   accented   | "Zoë"
 }
 
@@ -111,7 +118,7 @@ test "a page reads back as it was typed" (
     expected.push(line)
   }
 
-  expect parse(source) == expected
+  expect parse_lines(source) == expected
 }
 
 // Returns the number of the line that a new page is refused for, if it is.
@@ -158,6 +165,37 @@ test "a mistake is reported with its line" {
   expect parse("||||a\n#\u{1b}[2J") fails Invalid { line_number: 2, mistake: :unsafe_to_print }
 }
 
+test "only the one word lost marks a loss, and a blank page has none" {
+  pad = each(Padding.all).text
+  expect parse("# Torn out.\n{pad}lost{pad}\r\nlost", is_saved: each(false, true)) == [:loss, :loss]
+  expect parse(each("Lost", "lost.", "lost leaf", "-> lost", "lost ->")) fails Invalid {
+    line_number: 1,
+    mistake: :column_count,
+  }
+
+  expect parse("blank\nlost") fails Invalid { line_number: 1, mistake: :not_blank }
+  expect parse("lost\nblank") fails Invalid { line_number: 2, mistake: :not_blank }
+}
+
+table TypedRow | text: Str {
+  loss         | "lost"
+  whole        | "||||a"
+  start        | "||||a->"
+  middle       | "->||||a->"
+  ending       | "->||||a"
+}
+
+test "a page is refused just when an arrow points at another entry on it" {
+  rows = [each(TypedRow.all), each(TypedRow.all), each(TypedRow.all), each(TypedRow.all)]
+  typed = rows.map(row => row.text).join("\n")
+  source = typed.replace("\n", each("\n", "\n\n# A strip survives.\n"))
+  if ["->\n|", "->\n->", "a\n->"].any(pair => typed.contains(pair)) {
+    expect parse(source) fails Invalid { mistake: :late_arrow | :early_arrow, .. }
+  } else {
+    expect parse(source).map(item => item is :loss) == rows.map(row => row is :loss)
+  }
+}
+
 test "no ditto mark is taken for the first or last word of a value" {
   (mark, space) = (each(ditto_marks), each(" ", "\t", "\u{a0}", "\u{2009}", "\u{3000}"))
   var cells = List<Text>.filled(column_count, "")
@@ -167,8 +205,8 @@ test "no ditto mark is taken for the first or last word of a value" {
 }
 
 test "a page may break on either side of the do in a place's name" {
-  expect parse("|||Vila do|->")[0].cells[3] == :written("Vila do")
-  expect parse("->|||do Conde|a")[0].cells[3] == :written("do Conde")
+  expect parse_lines("|||Vila do|->")[0].cells[3] == :written("Vila do")
+  expect parse_lines("->|||do Conde|a")[0].cells[3] == :written("do Conde")
 
   // Here the break is on the wrong side, or in a date, or beside another mark.
   expect parse(

@@ -9,6 +9,7 @@ proof fn one_index(a: [Entry], b: [Entry], book: History, cut: Edge) {
   match book {
     :nothing => {}
     :gap(before, first, _) => one_index(a, b, before, :awaiting(first))
+    :loss(before, page) => one_index(a, b, before, :lost(page))
     :entry(before, _) => {
       one_index(a[..a.size - 1], b[..b.size - 1], before, :unmatched)
     }
@@ -21,6 +22,7 @@ spec fn grafted(earlier: History, first_missing: PageNumber, later: History) -> 
     :nothing => :nothing
     :gap(:nothing, _, last) => :gap(earlier, first_missing, last)
     :gap(before, first, last) => :gap(grafted(earlier, first_missing, before), first, last)
+    :loss(before, page) => :loss(grafted(earlier, first_missing, before), page)
     :entry(before, parts) => :entry(grafted(earlier, first_missing, before), parts)
   }
 }
@@ -29,25 +31,25 @@ spec fn opens_with_gap(book: History) -> Bool {
   match book {
     :nothing => false
     :gap(:nothing, _, _) => true
-    :gap(before, _, _) | :entry(before, _) => opens_with_gap(before)
+    :gap(before, _, _) | :loss(before, _) | :entry(before, _) => opens_with_gap(before)
   }
 }
 
-proof fn grafted_lines(
+proof fn grafted_items(
   earlier: History,
   first_missing: PageNumber,
   later: History,
   page: PageNumber,
-  lines: [Line],
+  items: [Item],
 ) {
   require opens_with_gap(later)
 
-  claim opens_with_gap(later.with_lines(page, lines))
-  claim grafted(earlier, first_missing, later).with_lines(page, lines)
-    == grafted(earlier, first_missing, later.with_lines(page, lines))
+  claim opens_with_gap(later.with_items(page, items))
+  claim grafted(earlier, first_missing, later).with_items(page, items)
+    == grafted(earlier, first_missing, later.with_items(page, items))
 
-  if lines.size > 0 {
-    grafted_lines(earlier, first_missing, later, page, lines[..lines.size - 1])
+  if items.size > 0 {
+    grafted_items(earlier, first_missing, later, page, items[..items.size - 1])
   }
 }
 
@@ -61,12 +63,12 @@ proof fn grafted_history(earlier: [FinishedPage], later: [FinishedPage]) {
   (rest, last) = (later[..later.size - 1], later[later.size - 1])
   prove (earlier + later)[..earlier.size + later.size - 1] == earlier + rest
   if rest.size > 0 { grafted_history(earlier, rest) }
-  grafted_lines(
+  grafted_items(
     history(earlier),
     last_number(earlier) + 1,
     history(rest).with_gap(last_number(rest), last.number),
     last.number,
-    last.lines,
+    last.items,
   )
 }
 
@@ -92,6 +94,7 @@ proof fn grafted_index(
   match later {
     :nothing | :gap(:nothing, _, _) => {}
     :gap(before, first, _) => grafted_index(earlier, first_missing, a, before, b, :awaiting(first))
+    :loss(before, page) => grafted_index(earlier, first_missing, a, before, b, :lost(page))
     :entry(before, _) => {
       grafted_index(earlier, first_missing, a, before, b[..b.size - 1], :unmatched)
       prove every column in 0..column_count {

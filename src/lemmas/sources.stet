@@ -5,11 +5,11 @@ spec fn is_past(book: History, missing: Int) -> Bool {
   if book is :entry(_, parts) { parts.last() is some(last) and last.page > missing }
 }
 
-// Looking back from after the missing page, there's a gap before any line from before it.
+// Looking back from after the missing page, there's a gap or a loss before any line from before it.
 spec fn is_cut(book: History, missing: Int) -> Bool {
   match book {
     :nothing => true
-    :gap(before, _, _) => is_cut(before, missing)
+    :gap(before, _, _) | :loss(before, _) => is_cut(before, missing)
     :entry(before, parts) => is_cut(before, missing)
       and if is_past(book, missing) {
         is_past(before, missing) and every part in parts { part.page > missing }
@@ -17,13 +17,13 @@ spec fn is_cut(book: History, missing: Int) -> Bool {
   }
 }
 
-proof fn lines_keep_cut(book: History, page: PageNumber, lines: [Line], missing: Int) {
+proof fn items_keep_cut(book: History, page: PageNumber, items: [Item], missing: Int) {
   require is_cut(book, missing), page <= missing or is_past(book, missing)
 
-  claim is_cut(book.with_lines(page, lines), missing)
-  claim page <= missing or is_past(book.with_lines(page, lines), missing)
+  claim is_cut(book.with_items(page, items), missing)
+  claim page <= missing or is_past(book.with_items(page, items), missing)
 
-  if lines.size > 0 { lines_keep_cut(book, page, lines[..lines.size - 1], missing) }
+  if items.size > 0 { items_keep_cut(book, page, items[..items.size - 1], missing) }
 }
 
 proof fn history_is_cut(pages: [FinishedPage], missing: Int) {
@@ -35,10 +35,10 @@ proof fn history_is_cut(pages: [FinishedPage], missing: Int) {
   if pages.last() is some(last) {
     earlier = pages[..pages.size - 1]
     history_is_cut(earlier, missing)
-    lines_keep_cut(
+    items_keep_cut(
       history(earlier).with_gap(last_number(earlier), last.number),
       last.number,
-      last.lines,
+      last.items,
       missing,
     )
   }
@@ -109,6 +109,7 @@ proof fn entry_has_source(
   match book {
     :nothing => {}
     :gap(before, first, _) => entry_has_source(before, found, :awaiting(first), at, column, missing)
+    :loss(before, page) => entry_has_source(before, found, :lost(page), at, column, missing)
     :entry(before, _) => {
       entry_has_source(before, found[..found.size - 1], :unmatched, at, column, missing)
       if is_past(book, missing) { last_has_source(book, found, cut, column, missing) }
@@ -136,6 +137,7 @@ proof fn cells_are_kept(book: History, found: [Entry], cut: Edge, column: Int) {
   match book {
     :nothing => {}
     :gap(before, first, _) => cells_are_kept(before, found, :awaiting(first), column)
+    :loss(before, page) => cells_are_kept(before, found, :lost(page), column)
     :entry(before, parts) => {
       cells_are_kept(before, found[..found.size - 1], :unmatched, column)
       given_keeps_cells(parts, before.beginning(parts), before.above(column), column)
