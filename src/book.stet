@@ -159,13 +159,16 @@ pub fn Book.source(self, number: PageNumber) -> Text {
   submission.source
 }
 
-// Returns the entries, and the numbers of the finished pages. No other process is at work while
-// this holds the lock, so any open join was left by one that died, and this finishes it.
-pub fn Book.entries(self) -> (List<Entry>, List<PageNumber>) {
+// Returns the entries, the numbers of the finished pages, and of those with a loss. No other
+// process is at work while this holds the lock, so any open join was left by one that died, and
+// this finishes it.
+pub fn Book.entries(self) -> (List<Entry>, List<PageNumber>, List<PageNumber>) {
   // The entries are those of the pages that were read, whatever the joins hold.
   claim if succeeds {
     any Book.finished_pages(_) returned read {
-      is_index_of(result.0, read, @page_count) and result.1 == read.map(page => page.number)
+      is_index_of(result.0, read, @page_count)
+        and result.1 == read.map(page => page.number)
+        and result.2 == index.pages_with_losses(read)
     }
   }
 
@@ -178,7 +181,11 @@ pub fn Book.entries(self) -> (List<Entry>, List<PageNumber>) {
     }
   }
 
-  (index.entries(pages, @page_count), pages.map(page => page.number))
+  (
+    index.entries(pages, @page_count),
+    pages.map(page => page.number),
+    index.pages_with_losses(pages),
+  )
 }
 
 pub fn Book.survey(self) -> Survey {

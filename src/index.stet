@@ -15,6 +15,10 @@ spec fn awaits_only_missing(found: [Entry], pages: [FinishedPage], page_count: I
   }
 }
 
+pub fn pages_with_losses(pages: [FinishedPage]) -> List<PageNumber> {
+  pages.filter_map(page => if page.items.has(:loss) { some(page.number) } else { none })
+}
+
 // `pages` leaves out the ones that haven't been submitted. This reads them as the joins do, but
 // takes nothing from a saved join, so neither a crash nor the order of work can affect it.
 pub fn entries(pages: [FinishedPage], page_count: PageNumber) -> List<Entry> {

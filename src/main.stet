@@ -60,8 +60,8 @@ fn run(command: Command) -> Text {
     :show(folder, number) => book.open(folder.path()).source(number)
     :index(folder) => {
       opened = book.open(folder.path())
-      (entries, finished_pages) = opened.entries()
-      report.index(entries, finished_pages, opened.page_count)
+      (entries, finished_pages, pages_with_losses) = opened.entries()
+      report.index(entries, finished_pages, pages_with_losses, opened.page_count)
     }
     :status(folder) => {
       opened = book.open(folder.path())

@@ -12,10 +12,21 @@ spec fn is_finished(entry: Entry) -> Bool {
     and every value in entry.values { value is :empty | :known(_) }
 }
 
+// It lacks nothing, or only what's lost.
+spec fn is_settled(entry: Entry) -> Bool {
+  entry.beginning is :found | :lost(_)
+    and entry.ending is :found | :lost(_)
+    and every value in entry.values { value is :empty | :known(_) | :lost(_) }
+}
+
 spec fn finished_in(entries: [Entry]) -> [Entry] { entries.filter(entry => is_finished(entry)) }
 
+spec fn partly_lost_in(entries: [Entry]) -> [Entry] {
+  entries.filter(entry => is_settled(entry) and not is_finished(entry))
+}
+
 spec fn unfinished_in(entries: [Entry]) -> [Entry] {
-  entries.filter(entry => not is_finished(entry))
+  entries.filter(entry => not is_settled(entry))
 }
 
 spec fn are_lines_of(lines: [Text], entries: [Entry]) -> Bool {
@@ -26,44 +37,78 @@ spec fn lines_of(entries: [Entry]) -> [u8] {
   entries.flat_map(entry => entry_line(entry).bytes + "\n".bytes)
 }
 
-// The index up to its list of missing pages.
-spec fn listing(finished: [Entry], unfinished: [Entry]) -> [u8] {
-  (if finished.is_empty() { "".bytes } else { lines_of(finished) + "\n".bytes })
-    + (if unfinished.is_empty() {
-      "".bytes
-    } else {
-      "Unfinished:\n".bytes + lines_of(unfinished) + "\n".bytes
-    })
-    + "{finished.size} finished, {unfinished.size} unfinished. ".bytes
+spec fn section_of(heading: [u8], entries: [Entry]) -> [u8] {
+  if entries.is_empty() { [] } else { heading + lines_of(entries) + "\n".bytes }
 }
 
-// Lists the finished entries in book order, then the others with what each one lacks.
-// `finished_pages` is in order.
-pub fn index(entries: [Entry], finished_pages: [PageNumber], page_count: PageNumber) -> Text {
-  // Each entry is printed once, and is listed as finished exactly when it lacks nothing.
-  claim result
-    == listing(finished_in(entries), unfinished_in(entries))
-      + missing_pages(finished_pages, page_count).bytes
+// The index up to its list of missing pages.
+spec fn listing(finished: [Entry], lost: [Entry], unfinished: [Entry], has_losses: Bool) -> [u8] {
+  section_of("".bytes, finished)
+    + section_of("Partly lost:\n".bytes, lost)
+    + section_of("Unfinished:\n".bytes, unfinished)
+    + "{finished.size} finished, ".bytes
+    + (if has_losses { "{lost.size} partly lost, ".bytes } else { [] })
+    + "{unfinished.size} unfinished. ".bytes
+}
 
-  var finished = List<Text>(), unfinished = List<Text>()
+// Lists the finished entries in book order, then the partly lost and the unfinished, with what each
+// one lacks. Both lists of pages are in order.
+pub fn index(
+  entries: [Entry],
+  finished_pages: [PageNumber],
+  pages_with_losses: [PageNumber],
+  page_count: PageNumber,
+) -> Text {
+  // Each entry is printed once. It's listed as finished exactly when it lacks nothing, and as
+  // partly lost exactly when all that it lacks is lost.
+  claim result
+    == listing(
+      finished_in(entries),
+      partly_lost_in(entries),
+      unfinished_in(entries),
+      pages_with_losses.size > 0,
+    ) + page_summary(finished_pages, pages_with_losses, page_count).bytes
+
+  var finished = List<Text>(), partly_lost = List<Text>(), unfinished = List<Text>()
   for at, entry in entries {
     invariant are_lines_of(finished, finished_in(entries[..at]))
+    invariant are_lines_of(partly_lost, partly_lost_in(entries[..at]))
     invariant are_lines_of(unfinished, unfinished_in(entries[..at]))
 
-    (if lacks(entry).is_empty() { finished } else { unfinished }).push("{entry_line(entry)}\n")
+    (line, lacking) = ("{entry_line(entry)}\n", lacks(entry))
+    if lacking.is_empty() {
+      finished.push(line)
+    } else if lacking.all(lack => lack is :lost(_)) {
+      partly_lost.push(line)
+    } else {
+      unfinished.push(line)
+    }
   }
 
   var text = finished.join("")
   if not finished.is_empty() { text += "\n" }
+  if not partly_lost.is_empty() { text += "Partly lost:\n{partly_lost.join("")}\n" }
   if not unfinished.is_empty() { text += "Unfinished:\n{unfinished.join("")}\n" }
 
-  text += "{finished.size} finished, {unfinished.size} unfinished. "
-  text + missing_pages(finished_pages, page_count)
+  text += "{finished.size} finished, "
+  if not pages_with_losses.is_empty() { text += "{partly_lost.size} partly lost, " }
+  text += "{unfinished.size} unfinished. "
+  text + page_summary(finished_pages, pages_with_losses, page_count)
 }
 
-fn missing_pages(finished_pages: [PageNumber], page_count: PageNumber) -> Text {
-  missing = missing_ranges(finished_pages, page_count)
-  if missing.is_empty() { "No pages missing.\n" } else { "Pages missing: {missing.join(", ")}.\n" }
+fn page_summary(finished: [PageNumber], with_losses: [PageNumber], page_count: PageNumber) -> Text {
+  missing = missing_ranges(finished, page_count)
+  var text: Text = if missing.is_empty() {
+    "No pages missing."
+  } else {
+    "Pages missing: {missing.join(", ")}."
+  }
+
+  if not with_losses.is_empty() {
+    text += " Pages with losses: {ranges_of(with_losses).join(", ")}."
+  }
+
+  text + "\n"
 }
 
 spec fn text_of(parts: [Part]) -> [u8] {
@@ -87,12 +132,11 @@ fn entry_line(entry: Entry) -> Text {
   if entry.ending is not :found { text += " ->" }
 
   line = "{pages} | {date_and_place(shown_values(entry))} | {text}"
-  reasons = lacks(entry)
+  reasons = lacks(entry).map(reason)
   if reasons.is_empty() { line } else { "{line} | {reasons.join("; ")}" }
 }
 
-// Where an entry's beginning is lost, so is whatever that had in the columns that the rest leaves
-// empty.
+// A lost beginning may have filled any column that the surviving parts leave empty.
 fn shown_values(entry: Entry) -> [Value; column_count] {
   :lost(page) = entry.beginning else return entry.values
   arrays.map(entry.values, value => if value is :empty { Value.lost(page) } else { value })
@@ -111,35 +155,46 @@ fn value_text(value: Value) -> Text {
   }
 }
 
-// Returns what keeps an entry from being finished.
-fn lacks(entry: Entry) -> List<Text> {
-  claim result.is_empty() == is_finished(entry)
+type Lack = awaiting(PageNumber) | lost(PageNumber) | beginning | value_above(Column) | ending
 
-  var reasons = List<Text>()
+table reason(lack: Lack) -> Text {
+  :awaiting(page)      => "awaits page {page}"
+  :lost(page)          => "lost on page {page}"
+  :beginning           => "no earlier page has its beginning"
+  :value_above(column) => "no {column.name} above its ditto mark"
+  :ending              => "no later page has its ending"
+}
+
+// Returns what keeps an entry from being finished.
+fn lacks(entry: Entry) -> List<Lack> {
+  claim result.is_empty() == is_finished(entry)
+  claim result.all(lack => lack is :lost(_)) == is_settled(entry)
+
+  var found = List<Lack>()
   match entry.beginning {
     :found => {}
-    :awaiting(page) => reasons.push("awaits page {page}")
-    :unmatched => reasons.push("no earlier page has its beginning")
-    :lost(page) => reasons.push("lost on page {page}")
+    :awaiting(page) => found.push(:awaiting(page))
+    :unmatched => found.push(:beginning)
+    :lost(page) => found.push(:lost(page))
   }
 
   for column in Column.all {
     match entry.values[Int(column)] {
       :empty | :known(_) => {}
-      :awaiting(page) => _ = reasons.push_unique("awaits page {page}")
-      :nothing_above => reasons.push("no {column.name} above its ditto mark")
-      :lost(page) => _ = reasons.push_unique("lost on page {page}")
+      :awaiting(page) => _ = found.push_unique(:awaiting(page))
+      :nothing_above => found.push(:value_above(column))
+      :lost(page) => _ = found.push_unique(:lost(page))
     }
   }
 
   match entry.ending {
     :found => {}
-    :awaiting(page) => reasons.push("awaits page {page}")
-    :unmatched => reasons.push("no later page has its ending")
-    :lost(page) => _ = reasons.push_unique("lost on page {page}")
+    :awaiting(page) => found.push(:awaiting(page))
+    :unmatched => found.push(:ending)
+    :lost(page) => _ = found.push_unique(:lost(page))
   }
 
-  reasons
+  found
 }
 
 pub fn stitch(made: Stitch) -> Text {
@@ -180,6 +235,18 @@ fn missing_ranges(present: [PageNumber], page_count: PageNumber) -> List<Text> {
   }
 
   if previous < page_count { ranges.push(page_range(previous + 1, page_count)) }
+  ranges
+}
+
+// Returns the runs of pages in `pages`, which is in order.
+fn ranges_of(pages: [PageNumber]) -> List<Text> {
+  var ranges = List<Text>(), start = 0
+  for at, page in pages {
+    if at + 1 < pages.size and pages[at + 1] - 1 == page { continue }
+    ranges.push(page_range(pages[start], page))
+    start = at + 1
+  }
+
   ranges
 }
 

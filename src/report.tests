@@ -11,7 +11,8 @@ fn index_of(sources: [Str]) -> Text {
     pages.push(FinishedPage { number: at + 1, revision: 1, items: transcription.parse(source) })
   }
 
-  index(indexing.entries(pages, sources.size), pages.map(page => page.number), sources.size)
+  entries = indexing.entries(pages, sources.size)
+  index(entries, pages.map(page => page.number), indexing.pages_with_losses(pages), sources.size)
 }
 
 const first = "7|Mar|1742|Oakley|Mary Reed\n9|do|do|do|John, son of Wil= ->"
@@ -130,6 +131,44 @@ test "a question mark that a volunteer types is a value like any other" {
     .starts_with("1 | ? Mar |  | a\n2 | ? Mar |  | b\n\n2 ")
 }
 
+// Pages 4 and 6 are missing.
+const torn_book: List<Text> = [
+  "lost\n7 | Mar | 1742 | Oakley | Mary, daughter of ->\nlost\n# A strip survives.\n-> | | | | son of ->\nlost\n",
+  "blank\n",
+  "lost\n2 | \" | 1743 | Ashby | John, son of ->\n",
+  "",
+  "lost\n4 | May | \" | Elm | Ann Cole\n",
+  "",
+  "8 | \" | 1744 | Elm | Tom Hale\nlost\n",
+  "lost\n",
+]
+
+test "an entry is partly lost only if it has no other reason" {
+  expect index_of(torn_book.map(source => source[..])) == """
+    Partly lost:
+    1 | 7 Mar 1742 | Oakley | Mary, daughter of -> | lost on page 1
+    1 | ? ? ? | ? | -> son of -> | lost on page 1
+    5 | 4 May ? | Elm | Ann Cole | lost on page 5
+
+    Unfinished:
+    3 | 2 ? 1743 | Ashby | John, son of -> | lost on page 3; awaits page 4
+    7 | 8 ? 1744 | Elm | Tom Hale | awaits page 6
+
+    0 finished, 3 partly lost, 2 unfinished. Pages missing: 4, 6. Pages with losses: 1, 3, 5, 7-8.
+
+    """
+}
+
+test "a loss that no entry meets shows only in the last line" {
+  expect index_of(["7||||a\nlost", "lost", "lost\nlost\n9||||b"]) == """
+    1 | 7 |  | a
+    3 | 9 |  | b
+
+    2 finished, 0 partly lost, 0 unfinished. No pages missing. Pages with losses: 1-3.
+
+    """
+}
+
 // Returns the index's entries, whichever section they're in.
 fn entries_of(sources: [Str]) -> List<Text> {
   index_of(sources).lines().filter(line => line.contains("|")).map(line => copy line)
@@ -152,6 +191,7 @@ test "reasons keep their order, and none is given twice" {
 }
 
 expect index_of(["", ""]) == "0 finished, 0 unfinished. Pages missing: 1-2.\n"
+expect ranges_of([1, Int.max_value()]) == ["1", "9223372036854775807"]
 expect missing_ranges([Int.max_value()], Int.max_value()) == ["1-9223372036854775806"]
 
 fn printed_for(book: [Draft?]) -> Text {
