@@ -46,11 +46,16 @@ pub fn across(arriving: Carry, page: FinishedPage) -> Carry {
   carried
 }
 
-// Returns the entry that this join completes, or a part that it finds no partner for.
+// Returns the entry that this join completes, or a part that it finds no partner for, as when its
+// arrow meets a loss across the break.
 pub fn Join.entries_at_break(self, right: FinishedPage) -> List<Entry> {
   var carry = copy @carried, ended = List<Entry>()
   carry.read_page(right.number, right.items, edit ended)
-  ended.filter(entry => entry.parts[0].page < right.number or entry.beginning is :unmatched)
+  ended.filter(
+    entry => entry.parts[0].page < right.number
+      or entry.beginning is :unmatched
+      or (entry.beginning is :lost(page) and page < right.number)
+  )
 }
 
 // Returns whether `pages[at]` exists, and comes directly after another finished page.

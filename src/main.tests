@@ -453,6 +453,92 @@ test "the second volunteer is told when the arrows don't agree" with scenarios {
   })
 }
 
+test "a lost leaf is joined like any page, and joined again when it turns up" with scenarios {
+  with_book(3, () => {
+    save_page(1, "7 | Mar | 1742 | Oakley | Mary Reed\n9 | \" | \" | \" | John, son of ->\n")
+    save_page(3, """
+      -> | Apr | 1743 | | William Smith
+      2 | " | " | " | Ann Cole
+      5 | " | " | Ashby | Tom Hale
+      """)
+    expect submit(2, "# Torn out.\nlost\n") == """
+      Page 2 is saved.
+      Joined pages 1 and 2, carrying 9 Mar 1742 | Oakley
+        1 | 9 Mar 1742 | Oakley | John, son of -> | lost on page 2
+      Joined pages 2 and 3, carrying ? ? ? | ?
+        3 | ? Apr 1743 | ? | -> William Smith | lost on page 2
+
+      """
+    expect output_of("index b") == """
+      1 | 7 Mar 1742 | Oakley | Mary Reed
+      3 | 5 Apr 1743 | Ashby | Tom Hale
+
+      Partly lost:
+      1 | 9 Mar 1742 | Oakley | John, son of -> | lost on page 2
+      3 | ? Apr 1743 | ? | -> William Smith | lost on page 2
+      3 | 2 Apr 1743 | ? | Ann Cole | lost on page 2
+
+      2 finished, 3 partly lost, 0 unfinished. No pages missing. Pages with losses: 2.
+
+      """
+    expect output_of("show b 2") == "# Torn out.\nlost\n"
+    expect run_command("claim b --as Cy") == failure(1, "there's no free page")
+
+    expect submit(2, "-> | | | | Peter Fox\n30 | \" | \" | Elm | Jane, daughter of ->\n") == """
+      Page 2 is saved.
+      Rejoined pages 1 and 2, carrying 9 Mar 1742 | Oakley
+        1-2 | 9 Mar 1742 | Oakley | John, son of Peter Fox
+      Rejoined pages 2 and 3, carrying 30 Mar 1742 | Elm
+        2-3 | 30 Mar 1742 | Elm | Jane, daughter of William Smith
+
+      """
+    expect output_of("index b").ends_with("\n5 finished, 0 unfinished. No pages missing.\n")
+  })
+}
+
+test "a loss that's marked later redoes the joins that it reaches, and no others" with scenarios {
+  with_book(6, () => {
+    for at, source in [
+      "9|Mar|1742|Oakley|a ->",
+      "blank",
+      "blank",
+      "->||||b\n2|Apr|1743|Elm|c",
+      "do||||d",
+      "do||||e",
+    ] {
+      _ = submit(at + 1, source)
+    }
+
+    expect submit(2, "lost") == """
+      Page 2 is saved.
+      Rejoined pages 1 and 2, carrying 9 Mar 1742 | Oakley
+        1 | 9 Mar 1742 | Oakley | a -> | lost on page 2
+      Rejoined pages 2 and 3, carrying ? ? ? | ?
+      Rejoined pages 3 and 4, carrying ? ? ? | ?
+        4 | ? ? ? | ? | -> b | lost on page 2
+
+      """
+    expect not output_of("status b").contains("open")
+  })
+}
+
+test "a part whose arrow meets a loss on its own page isn't listed under a join" with scenarios {
+  with_book(2, () => {
+    _ = submit(1, "9|Mar|1742|Oakley|a ->\nlost")
+    expect submit(2, "lost\n->||||b ->\nlost")
+      == "Page 2 is saved.\nJoined pages 1 and 2, carrying ? ? ? | ?\n"
+  })
+}
+
+test "a loss elsewhere on the page doesn't excuse an arrow between two entries" with scenarios {
+  with_book(1, () => {
+    _ = output_of("claim b 1 --as Bob")
+    source = "lost\n7 | Mar | 1742 | Oakley | Mary Reed\n-> | | | | William Smith\n"
+    expect run_command("submit b 1 --as Bob", input: source)
+      == failure(1, "line 3: only the first entry can begin with ->")
+  })
+}
+
 test "a correction redoes the joins that it reaches, and no others" with scenarios {
   with_book(5, () => {
     for at, place in ["Okeley", "do", "do", "Ashby", "do"] {
