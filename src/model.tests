@@ -24,29 +24,53 @@ pub table Wording | ending: Str {
 
 pub type Rows = List<[Mark; 4]> where it.size <= 3
 
+// A `lost` line with this many rows above it. One that would be beyond the page's end isn't typed,
+// so that many pages have none.
+pub data Tear { rows_above: RowCount, has_arrow_above: Bool = false, has_arrow_below: Bool = false }
+pub type RowCount = Int where 0 <= it <= 7
+pub type Tears = List<Tear> where it.size <= 3
+
 pub data Draft {
   rows: Rows,
   continues: Bool,
   runs_on: Bool,
   wordings: [Wording; 3] = [Wording.plain; 3],
+  tears: Tears = [],
 }
+
+fn Draft.tears_at(self, rows_above: Int) -> List<Tear> {
+  @tears.filter(tear => tear.rows_above == rows_above)
+}
+
+fn Draft.begins_with_arrow(self, line: Int) -> Bool {
+  @tears_at(line).last()?.has_arrow_below else (@continues and line == 0)
+}
+
+fn Draft.ends_with_arrow(self, line: Int) -> Bool {
+  @tears_at(line + 1).first()?.has_arrow_above else (@runs_on and line == @rows.size - 1)
+}
+
+pub fn Draft.has_loss(self) -> Bool { @tears.any(tear => tear.rows_above <= @rows.size) }
 
 // Each line's text, if it has any, is different from every other's.
 fn Draft.text(self, page: Int, line: Int) -> Text {
-  has_arrow = (@continues and line == 0) or (@runs_on and line == @rows.size - 1)
+  has_arrow = @begins_with_arrow(line) or @ends_with_arrow(line)
   if has_arrow and @wordings[line] is :absent { return "" }
   "p{page}l{line}{@wordings[line].ending}"
 }
 
 // Returns what a volunteer would type.
 pub fn Draft.source(self, page: Int) -> Text {
-  if @rows.is_empty() { return "blank" }
   var lines = List<Text>()
-  for at, row in @rows {
-    lines.push("{row.map(mark => mark.text).join("|")}|{@text(page, at)}")
+  for at in 0..=@rows.size {
+    for _ in @tears_at(at) { lines.push("lost") }
+    row = @rows.get(at) else break
+    start = if @begins_with_arrow(at) { "->" } else { "" }
+    end = if @ends_with_arrow(at) { "->" } else { "" }
+    lines.push("{start}{row.map(mark => mark.text).join("|")}|{@text(page, at)}{end}")
   }
 
-  "{if @continues { "->" } else { "" }}{lines.join("\n")}{if @runs_on { "->" } else { "" }}"
+  if lines.is_empty() { "blank" } else { lines.join("\n") }
 }
 
 data Group {
@@ -57,7 +81,7 @@ data Group {
   runs_on: Bool,
 }
 
-type Item = gap(Int) | group(Group)
+type Item = gap(Int) | loss(Int) | group(Group)
 type Found = text(Text) | lack(Text)
 
 fn items_of(book: [Draft?]) -> List<Item> {
@@ -68,13 +92,15 @@ fn items_of(book: [Draft?]) -> List<Item> {
       continue
     }
 
-    for line, row in draft.rows {
+    for line in 0..=draft.rows.size {
+      for _ in draft.tears_at(line) { items.push(:loss(at + 1)) }
+      row = draft.rows.get(line) else break
       var group = Group {
         pages: [at + 1],
         rows: [row],
         words: [draft.text(at + 1, line)],
-        continues: draft.continues and line == 0,
-        runs_on: draft.runs_on and line == draft.rows.size - 1,
+        continues: draft.begins_with_arrow(line),
+        runs_on: draft.ends_with_arrow(line),
       }
 
       if group.continues and items.last() is some(:group(start)) and start.runs_on {
@@ -102,6 +128,7 @@ fn look_back(earlier: [Item], column: Int) -> Found {
   for at, item in reverse earlier {
     found: Found = match item {
       :gap(page) => :lack("awaits page {page}")
+      :loss(page) => :lack("lost on page {page}")
       :group(group) => values(group, earlier[..at], column).last() else :text("")
     }
 
@@ -117,6 +144,10 @@ fn values(group: Group, earlier: [Item], column: Int) -> List<Found> {
   if group.continues and earlier.last() is some(:gap(page)) { return [:lack("awaits page {page}")] }
 
   marks = group.rows.map(row => row[column]).filter(mark => mark != :empty)
+  if marks.is_empty() and group.continues and earlier.last() is some(:loss(page)) {
+    return [:lack("lost on page {page}")]
+  }
+
   start = marks.first() else return []
   found: Found = if start == :ditto { look_back(earlier, column) } else { :text(start.text) }
   :text(first) = found else return [found]
@@ -158,13 +189,17 @@ fn place_name(first: Str, later: [Text]) -> Text {
 }
 
 fn edge_lack(neighbor: Item?, otherwise: Str) -> Text {
-  if neighbor is some(:gap(page)) { "awaits page {page}" } else { otherwise }
+  match neighbor {
+    some(:gap(page)) => "awaits page {page}"
+    some(:loss(page)) => "lost on page {page}"
+    some(:group(_)) | none => otherwise
+  }
 }
 
-// Returns the index's lines for the finished entries, and for the others.
-fn entry_lines(book: [Draft?]) -> (List<Text>, List<Text>) {
+// Returns the index's lines for the finished entries, the partly lost and the unfinished.
+fn entry_lines(book: [Draft?]) -> (List<Text>, List<Text>, List<Text>) {
   items = items_of(book)
-  var finished = List<Text>(), unfinished = List<Text>()
+  var finished = List<Text>(), partly_lost = List<Text>(), unfinished = List<Text>()
   for at, item in items {
     :group(group) = item else continue
     var lacks = List<Text>(), cells = List<Text>()
@@ -185,7 +220,8 @@ fn entry_lines(book: [Draft?]) -> (List<Text>, List<Text>) {
     }
 
     if group.runs_on {
-      lacks.push(edge_lack(items.get(at + 1), "no later page has its ending"))
+      why = edge_lack(items.get(at + 1), "no later page has its ending")
+      if not lacks.has(why) { lacks.push(why) }
       words.push("->")
     }
 
@@ -195,12 +231,14 @@ fn entry_lines(book: [Draft?]) -> (List<Text>, List<Text>) {
     line = "{pages} | {date} | {cells[3]} | {words.join(" ")}"
     if lacks.is_empty() {
       finished.push(line)
+    } else if lacks.all(why => why.starts_with("lost")) {
+      partly_lost.push("{line} | {lacks.join("; ")}")
     } else {
       unfinished.push("{line} | {lacks.join("; ")}")
     }
   }
 
-  (finished, unfinished)
+  (finished, partly_lost, unfinished)
 }
 
 // Returns what ditto marks would get after these pages, as a join prints it.
@@ -211,26 +249,40 @@ pub fn carried(book: [Draft?]) -> Text {
   "{cells[..3].join(" ")} | {cells[3]}"
 }
 
-fn missing_pages(book: [Draft?]) -> Text {
+// Returns the runs of pages that are marked.
+fn runs(marks: [Bool]) -> Text {
   var ranges = List<Text>(), pages_before = 0
-  for run in book.chunks_by(slot => slot is none) {
+  for run in marks.chunks_by(mark => mark) {
     (from, to) = (pages_before + 1, pages_before + run.size)
-    if run[0] is none {
+    if run[0] {
       ranges.push(if from == to { "{from}" } else { "{from}-{to}" })
     }
 
     pages_before = to
   }
 
-  if ranges.is_empty() { "No pages missing." } else { "Pages missing: {ranges.join(", ")}." }
+  ranges.join(", ")
 }
 
 // Returns all that `index` should print.
 pub fn index(book: [Draft?]) -> Text {
-  (finished, unfinished) = entry_lines(book)
+  (finished, partly_lost, unfinished) = entry_lines(book)
   var paragraphs = List<Text>()
   if not finished.is_empty() { paragraphs.push(finished.join("\n")) }
+  if not partly_lost.is_empty() { paragraphs.push("Partly lost:\n{partly_lost.join("\n")}") }
   if not unfinished.is_empty() { paragraphs.push("Unfinished:\n{unfinished.join("\n")}") }
-  paragraphs.push("{finished.size} finished, {unfinished.size} unfinished. {missing_pages(book)}")
+
+  gaps = runs(book.map(slot => slot is none))
+  missing: Text = if gaps == "" { "No pages missing." } else { "Pages missing: {gaps}." }
+  torn = runs(book.map(slot => slot is some(draft) and draft.has_loss()))
+  paragraphs.push(
+    if torn == "" {
+      "{finished.size} finished, {unfinished.size} unfinished. {missing}"
+    } else {
+      "{finished.size} finished, {partly_lost.size} partly lost, {unfinished.size} unfinished. "
+        + "{missing} Pages with losses: {torn}."
+    }
+  )
+
   "{paragraphs.join("\n\n")}\n"
 }

@@ -1,6 +1,6 @@
 import ./index as indexing
 import ./join { FinishedPage }
-import ./model { Draft }
+import ./model { Draft, Tear }
 import ./transcription
 
 // An empty source stands for a missing page.
@@ -205,8 +205,13 @@ fn printed_for(book: [Draft?]) -> Text {
 
 fn expect_as_model(book: [Draft?]) { expect printed_for(book) == model.index(book) }
 
-test "any book matches the model" (first_page: Draft?, others: List<Draft?>) {
-  expect_as_model([first_page] + others)
+test "any book matches the model, with its losses and without" (
+  first_page: Draft?,
+  others: List<Draft?>,
+) {
+  book = [first_page] + others
+  expect_as_model(book)
+  expect_as_model(book.map(slot => slot.map(draft => Draft { ..draft, tears: [] })))
 }
 
 test "every book of three one-line pages matches the model" {
@@ -214,6 +219,31 @@ test "every book of three one-line pages matches the model" {
   for mark in model.Mark.all {
     for (continues, runs_on) in [(false, false), (false, true), (true, false), (true, true)] {
       choices.push(Draft { rows: [[:empty, :empty, mark, mark]], continues, runs_on })
+    }
+  }
+
+  for a in choices {
+    for b in choices {
+      for c in choices { expect_as_model([a, b, c]) }
+    }
+  }
+}
+
+test "every book of three short pages with losses matches the model" {
+  empty = Draft { rows: [], continues: false, runs_on: false }
+  var choices: List<Draft?> = [none, empty, Draft { ..empty, tears: [Tear { rows_above: 0 }] }]
+  rows: List<[model.Mark; 4]> = [
+    [:empty, :ditto, :first, :empty],
+    [:broken, :second, :ditto, :first],
+  ]
+  for row in rows {
+    for (continues, runs_on) in [(false, false), (false, true), (true, false), (true, true)] {
+      above = Tear { rows_above: 0, has_arrow_below: continues }
+      below = Tear { rows_above: 1, has_arrow_above: runs_on }
+      tearings: List<model.Tears> = [[], [above], [below], [above, below]]
+      for tears in tearings {
+        choices.push(Draft { rows: [row], continues, runs_on, tears })
+      }
     }
   }
 
@@ -254,7 +284,7 @@ test "every way to word an entry of four parts matches the model" {
   }
 }
 
-test "an entry that's listed as finished doesn't change as the other pages come" (
+test "an entry that's finished or partly lost doesn't change as the other pages come" (
   pages: [(Draft, Bool); 5],
 ) {
   early = printed_for(pages.map(((draft, is_in)) => if is_in { some(draft) } else { none }))
