@@ -15,6 +15,7 @@ import unix { ProcessControl }
 import ./carry { Carry, Entry, PageNumber }
 import ./index
 import ./join { FinishedPage, Join }
+import ./losses { Stretch }
 import ./page { Name, Page }
 import ./rules { is_index_of }
 import ./transcription
@@ -186,6 +187,14 @@ pub fn Book.entries(self) -> (List<Entry>, List<PageNumber>, List<PageNumber>) {
     pages.map(page => page.number),
     index.pages_with_losses(pages),
   )
+}
+
+// Returns the stretches that are lost, and the entries that their sides refer to.
+pub fn Book.losses(self) -> (List<Stretch>, List<Entry>) {
+  _alone = @lock("book")
+  pages = @finished_pages()
+  entries = index.entries(pages, @page_count)
+  (losses.stretches(pages, entries, @page_count), entries)
 }
 
 pub fn Book.survey(self) -> Survey {

@@ -16,6 +16,7 @@ type Command =
   | submit(book: cli.File, page: PageNumber, file: cli.File?, Volunteer)  // hand in a claimed page
   | show(book: cli.File, page: PageNumber)  // print a page as it was submitted
   | index(book: cli.File)  // print the index
+  | losses(book: cli.File)  // list what's lost, with the dates on each side
   | status(book: cli.File)  // list who has which page
 
 data Init {
@@ -62,6 +63,10 @@ fn run(command: Command) -> Text {
       opened = book.open(folder.path())
       (entries, finished_pages, pages_with_losses) = opened.entries()
       report.index(entries, finished_pages, pages_with_losses, opened.page_count)
+    }
+    :losses(folder) => {
+      (stretches, entries) = book.open(folder.path()).losses()
+      report.losses(stretches, entries)
     }
     :status(folder) => {
       opened = book.open(folder.path())

@@ -189,6 +189,16 @@ test "a page whose saved text can't be read isn't taken for a missing one" with 
   })
 }
 
+test "losses fails as index does" with scenarios {
+  with_book(2, () => {
+    _ = submit(1, "lost")
+    save_page(2, "lost ->")
+    (folder, exit_code) = each(("b", 3), ("b/pages", 1), ("c", 3))
+    result = run_command("losses {folder}")
+    expect result.exit_code == exit_code and result == run_command("index {folder}")
+  })
+}
+
 test "a page whose revision can't be raised is reported as damaged" with scenarios {
   with_book(1, () => {
     _ = submit(1, "blank")
@@ -481,6 +491,7 @@ test "a lost leaf is joined like any page, and joined again when it turns up" wi
       2 finished, 3 partly lost, 0 unfinished. No pages missing. Pages with losses: 2.
 
       """
+    expect output_of("losses b") == "2 | 9 Mar 1742 | ? Apr 1743\n"
     expect output_of("show b 2") == "# Torn out.\nlost\n"
     expect run_command("claim b --as Cy") == failure(1, "there's no free page")
 
@@ -493,6 +504,7 @@ test "a lost leaf is joined like any page, and joined again when it turns up" wi
 
       """
     expect output_of("index b").ends_with("\n5 finished, 0 unfinished. No pages missing.\n")
+    expect output_of("losses b") == "No losses.\n"
   })
 }
 
@@ -619,6 +631,7 @@ test "whatever is in the way of a join's files, the index is the same" with scen
     index = run_command("index b")
     expect (index.exit_code, index.stdout) == (0, right_index)
     expect output_of("status b").starts_with("Page 1: revision 1 by Ann\n")
+    expect output_of("losses b") == "No losses.\n"
   })
 }
 
@@ -829,6 +842,7 @@ fn views_of(reader: Str, changes: [Text]) -> List<Text> {
 fn with_book_for_reader(scene: fn()) {
   with_book(4, () => {
     write_file("new", "||||new")
+    write_file("torn", "lost")
     for number in 1..=4 { _ = submit(number, "||||old") }
     for number in [1, 3] { _ = output_of("claim b {number} --as Ann") }
     scene()
@@ -836,10 +850,11 @@ fn with_book_for_reader(scene: fn()) {
 }
 
 // A reader that didn't shut the others out would see the second change without the first.
-table Overtaking | reader: Str | first: Str                | second: Str {
-  corrections    | "index b"   | "submit b 1 new --as Ann" | "submit b 3 new --as Ann"
-  releases       | "status b"  | "release b 1 --as Ann"    | "release b 3 --as Ann"
-  claims         | "status b"  | "claim b 2 --as Bob"      | "claim b 4 --as Bob"
+table Overtaking | reader: Str | first: Str                 | second: Str {
+  corrections    | "index b"   | "submit b 1 new --as Ann"  | "submit b 3 new --as Ann"
+  losses         | "losses b"  | "submit b 1 torn --as Ann" | "submit b 3 torn --as Ann"
+  releases       | "status b"  | "release b 1 --as Ann"     | "release b 3 --as Ann"
+  claims         | "status b"  | "claim b 2 --as Bob"       | "claim b 4 --as Bob"
 }
 
 test "a reader sees the book at one instant" with scenarios {
@@ -913,6 +928,7 @@ test "any order of submissions and corrections gives the model's index" (
     }
 
     expect not output_of("status b").contains("open")
+    expect output_of("losses b") == model.losses(latest)
     expect output_of("index b") == model.index(latest)
   })
 }

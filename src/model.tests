@@ -286,3 +286,26 @@ pub fn index(book: [Draft?]) -> Text {
 
   "{paragraphs.join("\n\n")}\n"
 }
+
+// Returns what `losses` says of the item at `at`, which is beside a stretch.
+fn side(items: [Item], at: Int, otherwise: Str) -> Text {
+  some(:group(group)) = items.get(at) else return edge_lack(items.get(at), otherwise)
+  cells = [0, 1, 2].filter_map(column => values(group, items[..at], column).first())
+  cells.map(cell => if cell is :text(text) { text } else { "?" }).join(" ")
+}
+
+// Returns all that `losses` should print.
+pub fn losses(book: [Draft?]) -> Text {
+  items = items_of(book)
+  var text = "", at = 0
+  for run in items.chunks_by(item => item is :loss(_)) {
+    if run[0] is :loss(from) and run[run.size - 1] is :loss(to) {
+      pages = if from == to { "{from}" } else { "{from}-{to}" }
+      text += "{pages} | {side(items, at - 1, "start")} | {side(items, at + run.size, "end")}\n"
+    }
+
+    at += run.size
+  }
+
+  if text == "" { "No losses.\n" } else { text }
+}

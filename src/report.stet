@@ -2,9 +2,10 @@
 import arrays
 import ./book { Stitch, Survey }
 import ./carry { Entry, PageNumber, Part, Value, rejoined }
+import ./losses { Side, Stretch }
 import ./page { Page }
 import ./rules { joined }
-import ./transcription { Column, column_count }
+import ./transcription { Column, column_count, date_column_count }
 
 spec fn is_finished(entry: Entry) -> Bool {
   entry.beginning is :found
@@ -143,8 +144,11 @@ fn shown_values(entry: Entry) -> [Value; column_count] {
 }
 
 fn date_and_place(values: [Value]) -> Text {
-  [day, month, year, place] = values.map(value_text) else panic("there are four columns")
-  "{[day, month, year].filter(word => not word.is_empty()).join(" ")} | {place}"
+  "{date(values)} | {value_text(values[Int(Column.place)])}"
+}
+
+fn date(values: [Value]) -> Text {
+  values[..date_column_count].map(value_text).filter(word => not word.is_empty()).join(" ")
 }
 
 fn value_text(value: Value) -> Text {
@@ -203,6 +207,26 @@ pub fn stitch(made: Stitch) -> Text {
   var text = "{verb} pages {pages}, carrying {date_and_place(made.join.carried.above)}\n"
   for entry in made.join.entries_at_break(made.right) { text += "  {entry_line(entry)}\n" }
   text
+}
+
+pub fn losses(stretches: [Stretch], entries: [Entry]) -> Text {
+  if stretches.is_empty() { return "No losses.\n" }
+  var text = ""
+  for stretch in stretches {
+    before = side_text(stretch.before, entries) else "start"
+    after = side_text(stretch.after, entries) else "end"
+    text += "{page_range(stretch.first, stretch.last)} | {before} | {after}\n"
+  }
+
+  text
+}
+
+fn side_text(side: Side, entries: [Entry]) -> Text? {
+  match side {
+    :entry(at) => date(shown_values(entries[at]))
+    :awaiting(page) => reason(:awaiting(page))
+    :book_end => none
+  }
 }
 
 pub fn status(survey: Survey, page_count: PageNumber) -> Text {

@@ -1,16 +1,28 @@
 import ./index as indexing
 import ./join { FinishedPage }
+import ./losses as finding
 import ./model { Draft, Tear }
 import ./transcription
 
 // An empty source stands for a missing page.
-fn index_of(sources: [Str]) -> Text {
+fn pages_of(sources: [Str]) -> List<FinishedPage> {
   var pages = List<FinishedPage>()
   for at, source in sources {
     if source.is_empty() { continue }
     pages.push(FinishedPage { number: at + 1, revision: 1, items: transcription.parse(source) })
   }
 
+  pages
+}
+
+fn losses_of(sources: [Str]) -> Text {
+  pages = pages_of(sources)
+  entries = indexing.entries(pages, sources.size)
+  losses(finding.stretches(pages, entries, sources.size), entries)
+}
+
+fn index_of(sources: [Str]) -> Text {
+  pages = pages_of(sources)
   entries = indexing.entries(pages, sources.size)
   index(entries, pages.map(page => page.number), indexing.pages_with_losses(pages), sources.size)
 }
@@ -159,6 +171,27 @@ test "an entry is partly lost only if it has no other reason" {
     """
 }
 
+test "each stretch of losses is listed with what's nearest on each side" {
+  expect losses_of(torn_book.map(source => source[..])) == """
+    1 | start | 7 Mar 1742
+    1 | 7 Mar 1742 | ? ? ?
+    1-3 | ? ? ? | 2 ? 1743
+    5 | awaits page 4 | 4 May ?
+    7-8 | 8 ? 1744 | end
+
+    """
+}
+
+test "missing pages divide a stretch, and blank ones don't count" {
+  expect losses_of(["blank", "lost", "blank", "", "", "blank", "lost", "blank", ""])
+    == "2 | start | awaits page 4\n7 | awaits page 5 | awaits page 9\n"
+}
+
+test "the date beside a stretch is the entry's own, from all of its parts" {
+  expect losses_of(["9|Mar|||a ->", "->10|Apr|1742||b\nlost\n2||||c ->", "->|May|||d\nlost\n||||e"])
+    == "2 | 9 Mar 1742 | 2 May\n3 | 2 May | \n"
+}
+
 test "a loss that no entry meets shows only in the last line" {
   expect index_of(["7||||a\nlost", "lost", "lost\nlost\n9||||b"]) == """
     1 | 7 |  | a
@@ -194,16 +227,21 @@ expect index_of(["", ""]) == "0 finished, 0 unfinished. Pages missing: 1-2.\n"
 expect ranges_of([1, Int.max_value()]) == ["1", "9223372036854775807"]
 expect missing_ranges([Int.max_value()], Int.max_value()) == ["1-9223372036854775806"]
 
-fn printed_for(book: [Draft?]) -> Text {
+fn sources_of(book: [Draft?]) -> List<Text> {
   var sources = List<Text>()
   for at, slot in book {
     sources.push(slot.map(draft => draft.source(at + 1)) else "")
   }
 
-  index_of(sources.map(source => source[..]))
+  sources
 }
 
-fn expect_as_model(book: [Draft?]) { expect printed_for(book) == model.index(book) }
+fn printed_for(book: [Draft?]) -> Text { index_of(sources_of(book).map(source => source[..])) }
+
+fn expect_as_model(book: [Draft?]) {
+  expect printed_for(book) == model.index(book)
+  expect losses_of(sources_of(book).map(source => source[..])) == model.losses(book)
+}
 
 test "any book matches the model, with its losses and without" (
   first_page: Draft?,

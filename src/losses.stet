@@ -1,0 +1,55 @@
+// Finds the stretches of a book that are lost, and what's on each side of them.
+import ./carry { Entry, PageNumber }
+import ./join { FinishedPage }
+
+// Whatever is nearest to a stretch on one side. An entry is given by its position in the book.
+pub type Side = entry(Int) | awaiting(PageNumber) | book_end
+
+// Losses with no entry or missing page between them. `first` and `last` are their pages.
+pub data Stretch { first: PageNumber, last: PageNumber, before: Side, after: Side = :book_end }
+
+// Returns them in book order. `entries` are those that were made from these pages.
+pub fn stretches(pages: [FinishedPage], entries: [Entry], page_count: PageNumber) -> List<Stretch> {
+  // A searcher is only told that there are no losses if no page has one.
+  claim result.is_empty() == every page in pages { not page.items.has(:loss) }
+
+  var entry_of_line = List<Int>()
+  for at, entry in entries { entry_of_line.grow_by(entry.parts.size, at) }
+
+  var found = List<Stretch>(), passed = Side.book_end, lines_read = 0, previous_page = 0
+  for page in pages {
+    if previous_page < page.number - 1 {
+      end_stretch(edit found, :awaiting(previous_page + 1))
+      passed = :awaiting(page.number - 1)
+    }
+
+    for item in page.items {
+      match item {
+        :loss => add_loss(edit found, page.number, passed)
+        :line(_) => {
+          passed = :entry(entry_of_line[lines_read])
+          lines_read += 1
+          end_stretch(edit found, passed)
+        }
+      }
+    }
+
+    previous_page = page.number
+  }
+
+  if previous_page < page_count { end_stretch(edit found, :awaiting(previous_page + 1)) }
+  found
+}
+
+// The last stretch grows until something is found after it.
+fn add_loss(edit found: List<Stretch>, page: PageNumber, before: Side) {
+  if edit found.last() is some(stretch) and stretch.after is :book_end {
+    stretch.last = page
+  } else {
+    found.push(Stretch { first: page, last: page, before })
+  }
+}
+
+fn end_stretch(edit found: List<Stretch>, after: Side) {
+  if edit found.last() is some(stretch) and stretch.after is :book_end { stretch.after = after }
+}
