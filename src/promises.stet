@@ -1,5 +1,5 @@
 // What must never happen to the index, said without the rules of how it's made.
-part lemmas/same_index, lemmas/sources
+part lemmas/losses, lemmas/same_index, lemmas/sources
 
 import ./carry { Edge, Entry, PageNumber, Part, parts_of }
 import ./index { entries }
@@ -42,6 +42,75 @@ pub proof fn nothing_crosses_a_gap(pages: [FinishedPage], at: Int, page_count: P
     entries(pages, page_count),
     page_count,
   )
+}
+
+// Item `loss_at` of `pages[at]` is a loss. `earlier` is the book as far as that, and `later` is the
+// book from there on. Both have the loss.
+spec fn is_cut_at_loss(
+  pages: [FinishedPage],
+  at: Int,
+  loss_at: Int,
+  earlier: [FinishedPage],
+  later: [FinishedPage],
+) -> Bool {
+  pages.get(at) is some(torn)
+    and torn.items.get(loss_at) is some(:loss)
+    and earlier == pages[..at] + [FinishedPage { ..torn, items: torn.items[..loss_at + 1] }]
+    and later == [FinishedPage { ..torn, items: torn.items[loss_at..] }] + pages[at + 1..]
+}
+
+// Nothing crosses a loss. Each side is listed as if the other had never been typed.
+pub proof fn nothing_crosses_a_loss(
+  pages: [FinishedPage],
+  at: Int,
+  loss_at: Int,
+  earlier: [FinishedPage],
+  later: [FinishedPage],
+  page_count: PageNumber,
+) {
+  require is_book(pages, page_count), is_cut_at_loss(pages, at, loss_at, earlier, later)
+
+  claim entries(pages, page_count) == entries(earlier, page_count) + entries(later, page_count)
+
+  halves_add_up(
+    pages,
+    at,
+    loss_at,
+    earlier,
+    later,
+    entries(earlier, page_count),
+    entries(later, page_count),
+    entries(pages, page_count),
+    page_count,
+  )
+}
+
+// Nothing is given up as lost on a page that has no loss, such as one that's only missing.
+pub proof fn only_marked_pages_have_losses(
+  pages: [FinishedPage],
+  page_count: PageNumber,
+  column: Int,
+  whole_page: PageNumber,
+) {
+  require is_book(pages, page_count), 0 <= column < column_count
+  require every page in pages { page.number != whole_page or not page.items.has(:loss) }
+
+  claim every entry in entries(pages, page_count) { not names_loss(entry, column, whole_page) }
+
+  history_has_no_loss(pages, whole_page)
+  none_names_loss(
+    history(pages),
+    entries(pages, page_count),
+    last_cut(pages, page_count),
+    column,
+    whole_page,
+  )
+}
+
+spec fn names_loss(entry: Entry, column: Int, page: PageNumber) -> Bool {
+  entry.beginning == :lost(page)
+    or entry.ending == :lost(page)
+    or entry.values.get(column) == some(:lost(page))
 }
 
 // A line after page `missing` writes in this column. If that's a date, `text` is all that it

@@ -139,6 +139,14 @@ fn entry_line(entry: Entry) -> Text {
 
 // A lost beginning may have filled any column that the surviving parts leave empty.
 fn shown_values(entry: Entry) -> [Value; column_count] {
+  claim every column in 0..column_count {
+    if entry.values[column] is :empty and entry.beginning is :lost(_) {
+      result[column] is :lost(_)
+    } else {
+      result[column] == entry.values[column]
+    }
+  }
+
   :lost(page) = entry.beginning else return entry.values
   arrays.map(entry.values, value => if value is :empty { Value.lost(page) } else { value })
 }

@@ -76,6 +76,12 @@ pub fn parse(source: Str, is_saved: Bool = false) -> List<Item> {
       and (result.size == rows.size or (rows.size == 1 and rows[0].text == blank_page))
   }
 
+  // Each row that says so is a loss, in its place among the lines, and no other is.
+  claim if succeeds {
+    content_rows(source, is_saved) returns rows
+      and every at in 0..result.size { (result[at] is :loss) == (rows.get(at)?.text == "lost") }
+  }
+
   // A ditto mark that's alone in its column is never taken as a value.
   claim if succeeds {
     every item in result {
