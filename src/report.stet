@@ -123,11 +123,7 @@ fn entry_line(entry: Entry) -> Text {
 
   pages = page_range(entry.parts[0].page, entry.parts[entry.parts.size - 1].page)
   var text = ""
-  for at, part in entry.parts {
-    invariant text == text_of(entry.parts[..at])
-
-    text = rejoined(text, part.line.text)
-  }
+  for part in entry.parts { text = rejoined(text, part.line.text) }
 
   if entry.beginning is not :found { text = "-> {text}" }
   if entry.ending is not :found { text += " ->" }

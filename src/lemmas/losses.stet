@@ -27,10 +27,7 @@ spec fn spliced(earlier: History, later: History) -> History {
 proof fn items_add_up(book: History, page: PageNumber, a: [Item], b: [Item]) {
   claim book.with_items(page, a + b) == book.with_items(page, a).with_items(page, b)
 
-  if b.size > 0 {
-    prove (a + b)[..a.size + b.size - 1] == a + b[..b.size - 1]
-    items_add_up(book, page, a, b[..b.size - 1])
-  }
+  if b.size > 0 { items_add_up(book, page, a, b[..b.size - 1]) }
 }
 
 proof fn spliced_items(
@@ -68,7 +65,6 @@ proof fn spliced_history(
 
   if rest.last() is some(last) {
     others = rest[..rest.size - 1]
-    prove (whole + rest)[..whole.size + rest.size - 1] == whole + others
     prove (later + rest)[..later.size + rest.size - 1] == later + others
     spliced_history(earlier, whole, later, others, torn)
     arriving = history(later + others).with_gap(last_number(later + others), last.number)
@@ -133,23 +129,19 @@ proof fn halves_add_up(
   (above, below) = (items[..loss_at], items[loss_at + 1..])
   arriving = history(pages[..at]).with_gap(last_number(pages[..at]), torn)
   up_to_loss = arriving.with_items(torn, above)
-  prove arriving.with_items(torn, items[..loss_at + 1]) == :loss(up_to_loss, torn)
   prove up_to_loss.is_listed_by(a, :lost(torn))
 
   unread = History.nothing.with_gap(0, torn)
   prove history(later[..1]) == History.loss(unread, torn).with_items(torn, below) by {
-    prove later[0].items == [Item.loss] + below
     items_add_up(unread, torn, [Item.loss], below)
   }
 
   prove history(pages[..at + 1]) == History.loss(up_to_loss, torn).with_items(torn, below) by {
-    prove items == items[..loss_at + 1] + below
     items_add_up(arriving, torn, items[..loss_at + 1], below)
   }
 
   spliced_items(up_to_loss, :loss(unread, torn), torn, torn, below)
   spliced_history(up_to_loss, pages[..at + 1], later[..1], pages[at + 1..], torn)
-  prove pages[..at + 1] + pages[at + 1..] == pages and later[..1] + pages[at + 1..] == later
 
   cut = last_cut(pages, page_count)
   spliced_index(up_to_loss, a, torn, history(later), b, cut)

@@ -61,7 +61,6 @@ proof fn grafted_history(earlier: [FinishedPage], later: [FinishedPage]) {
     == grafted(history(earlier), last_number(earlier) + 1, history(later))
 
   (rest, last) = (later[..later.size - 1], later[later.size - 1])
-  prove (earlier + later)[..earlier.size + later.size - 1] == earlier + rest
   if rest.size > 0 { grafted_history(earlier, rest) }
   grafted_items(
     history(earlier),
