@@ -20,9 +20,25 @@ submit 1 first
 "$PROGRAM" index book > index
 [ "$(grep -c ' Mar 1742 | Oakley | ' index)" = 40000 ]
 
+# Page 1 turns out to be lost, and then page 1,000 is found to be in 20,000 scraps.
+echo lost > torn
+submit 1 torn
+[ "$(grep -c 'carrying 40 ? ? | ?' submitted)" = 998 ]
+seq 20000 | awk '{ print "-> " $1 " | | 1742 | | son of ->"; print "lost" }' > scraps
+submit 1000 scraps
+"$PROGRAM" index book > index
+[ "$(grep -c '| lost on page 1$' index)" = 39920 ]
+grep -qx '0 finished, 59919 partly lost, 1 unfinished. No pages missing. Pages with losses: 1, 1000.' index
+"$PROGRAM" losses book > losses
+[ "$(wc -l < losses)" = 20001 ]
+[ "$(tail -n 1 losses)" = '1000 | 20000 ? 1742 | end' ]
+
 # Pages that nobody has touched cost nothing.
 last=9223372036854775807
 "$PROGRAM" init huge --pages $last > /dev/null
 "$PROGRAM" claim huge $last --as Ann > /dev/null
 "$PROGRAM" submit huge $last first --as Ann > /dev/null
 "$PROGRAM" index huge | grep -q "Pages missing: 1-$((last - 1))"
+"$PROGRAM" claim huge $last --as Ann > /dev/null
+"$PROGRAM" submit huge $last torn --as Ann > /dev/null
+[ "$("$PROGRAM" losses huge)" = "$last | awaits page $((last - 1)) | end" ]
