@@ -51,7 +51,8 @@ stitch index oakley
 | `submit BOOK PAGE [FILE] --as NAME` | Saves FILE or standard input, ends the claim, and makes the joins |
 | `release BOOK PAGE --as NAME` | Gives a page back. `--force` frees someone else's |
 | `show BOOK PAGE` | Prints a page as it was typed |
-| `index BOOK` | Prints the finished entries, then the others with what each awaits |
+| `index BOOK` | Prints the finished entries, then the others with what each lacks |
+| `losses BOOK` | Lists what's lost, with the dates on each side |
 | `status BOOK` | Lists who has which page, and any open joins |
 
 To correct a page, claim it again, edit what `show` prints, and submit that. Its joins are made
@@ -81,6 +82,9 @@ group and mode 2770 before `init`.
 - End the last line with `->` if its entry runs on, and begin the first with `->` if its entry began
   earlier. A word that's broken there ends with `=`.
 - A page with no entries is the one word `blank`.
+- A line that's the one word `lost` marks something that's torn out or can't be read. It may be the
+  whole page, or stand anywhere among its entries, any number of times. The entry directly before it
+  may end with `->`, and the one directly after may begin with `->`.
 - Lines that begin with `#` are comments. One with four or more `|` needs a space directly after the
   `#`, or the page is refused, since `#1 | Mar | 1742 | Ashby | Mary` may be meant as an entry.
 
@@ -96,7 +100,7 @@ however many pages an entry crosses:
   the hyphen in `174-` stands for something unreadable. To break it, end it with `=`: `1742-=` and
   `3` give `1742-3`.
 - Where the entry's own value is unknown, and printed as `?`, it and the ditto marks under it stay
-  unfinished, whatever its later parts write.
+  unfinished or partly lost, whatever its later parts write.
 
 The parts of a place are joined, since `Nether` and `Stowey` may be one name. A later part adds
 nothing if the place so far is exactly that part, or ends with a space and then that part. So
@@ -106,30 +110,72 @@ nothing if the place so far is exactly that part, or ends with a space and then 
 `Oakley Okeley`, as do the ditto marks below. To mend that, correct the later page to have a ditto
 mark there.
 
+## Losses
+Nothing crosses a loss. An arrow that meets one stays in the entry's text, and a ditto mark that
+meets one prints `?`. Both give the reason `lost on page N`, for the nearest loss. Blank pages are
+passed over, and of a loss and a missing page, the nearer one counts.
+
+An entry whose only reasons are losses is listed as partly lost, since no page to come can mend it.
+One with any other reason is unfinished. If Ann's page above is followed by a page 2 that's `lost`,
+and page 3 is `-> | Apr | 1743 | | liam Smith`, the index is:
+```
+1 | 7 Mar 1742 | Oakley | Mary Reed
+
+Partly lost:
+1 | 9 Mar 1742 | Oakley | John, son of Wil= -> | lost on page 2
+3 | ? Apr 1743 | ? | -> liam Smith | lost on page 2
+
+1 finished, 2 partly lost, 0 unfinished. No pages missing. Pages with losses: 2.
+```
+An entry whose beginning is lost keeps the date and place that its surviving parts give, and has `?`
+in any column that they all leave empty. **Such a value may be only the end of a word or a name,**
+as `tember` or `Stowey` is, and the program can't tell. Ditto marks below repeat it as usual, and
+their entries may be listed as finished.
+
+`stitch losses oakley` tells a searcher which dates the book can't answer for:
+```
+2 | 9 Mar 1742 | ? Apr 1743
+```
+Losses with no entry or missing page between them are one stretch, and each stretch has a line. It
+gives the first and last pages with a loss, and the dates of the entries before and after. A side
+says `awaits page N` if a missing page is nearer than any entry, and `start` or `end` if there's
+neither. A book with no losses prints `No losses.`
+
+If a leaf turns up, or a loss is noticed later, correct the page as usual. Earlier versions of
+`stitch` take a page with a `lost` line for a damaged one, so everyone on that book needs this one.
+
 ## What's proved, and what's tested
 Proved, of the entries that are made from the parsed pages (src/index.stet and src/promises.stet):
-- Every line of every finished page is in exactly one entry, in book order.
-- Two parts whose arrows meet are one entry, unless the first awaits a page that's really missing.
-  Lines are never joined without an arrow on both sides, and an entry with an unpaired arrow is
-  marked as lacking its beginning or its ending.
+- Every line of every finished page, apart from `lost`, is in exactly one entry, in book order.
+- Two parts whose arrows meet are one entry, unless a loss or a page that's really missing lies
+  between them. Lines are never joined without an arrow on both sides, and an entry with an unpaired
+  arrow is marked as lacking its beginning or its ending.
 - Each entry's day, month, year and place are exactly what the rules above give, as src/rules.stet
-  defines them. That covers which value each ditto mark gets, broken values, places, and each `?`.
+  defines them. That covers which value each ditto mark gets, broken values, places, and each `?`,
+  apart from one for a column that's empty after a lost beginning, which is added for printing.
 - Nothing crosses a missing page: the entries on each side are the same as if the other side had
   never been submitted. A value is known only if a line since that page writes in its column, and a
   ditto mark that can't be filled in is never taken for an empty cell.
+- Nothing crosses a loss: the entries on each side are the same as if the other side had never been
+  typed. No entry is marked as lost on a page that has no loss.
 - A known day, month or year is the whole of one written cell, or else begins with one that's marked
   as broken.
-- The entries depend only on the lines of the pages that were read, and not on their revisions or on
-  the saved joins.
+- The entries depend only on the lines and losses of the pages that were read, and not on their
+  revisions or on the saved joins.
 
 Proved, of the rest:
 - The index's text lists each entry once, with the joined text of all its parts. An entry is listed
-  and counted as finished exactly when it has both ends and no unknown value.
+  and counted as finished exactly when it has both ends and no unknown value, and as partly lost
+  exactly when it lacks something and all that it lacks is lost.
+- The values that are picked for printing are the entry's own, except that an empty one is lost if
+  the entry's beginning is.
+- The search for stretches finds none only in a book with no losses.
 - A join that's given the right values from the page before carries the right ones on, by the same
   rules as the index. A break between finished pages counts as open exactly when its saved join is
   missing, is for other revisions, or carries anything else.
 - Parsing gives as many lines as there are rows that aren't comments or empty, unless the page is
-  `blank`. Picking out those rows, and refusing a comment that may be an entry, are only tested.
+  `blank`, and just the rows that say `lost` are losses. Picking out those rows, and refusing a
+  comment that may be an entry or an arrow that's out of place, are only tested.
 - Parsing never takes a ditto mark that's alone in its column for a value. That the program has the
   list above, and finds a mark whatever its capitals and the spaces around it, is only tested.
 - Of a page's record: only its holder's submission changes its text, nobody else can claim it or
@@ -144,12 +190,14 @@ results on. That the pages are passed to the index in book order is checked on e
 
 Only tested:
 - What each typed line parses to. Generated pages have to read back as they were typed.
-- The rest of what's printed: an entry's pages, date and place, what it awaits, the missing pages,
-  and the joins that a submission reports. Generated books are compared with a model.
+- The rest of what's printed: an entry's pages, date and place, its reasons, the pages that are
+  missing or have losses, the lines of `losses`, and the joins that a submission reports. Generated
+  books are compared with a model.
+- That a book with no `lost` line gives the answers that it did before losses could be marked.
 - That the files hold each page's latest text, so that the order of submissions and corrections
   doesn't affect the index.
 - That the saved joins get up to date, and that a submission reports the right ones after a crash.
-- That a finished entry doesn't change as the other pages come.
+- That a finished or partly lost entry doesn't change as the other pages come.
 - That a book with an earlier version's joins gives the same answers as a new one, and that a
   join that's damaged or can't be read never changes the index.
 - The locks: that each join is made once when pages finish together, that a reader sees the book at
