@@ -1,5 +1,4 @@
 // The text that the commands print.
-import arrays
 import ./book { Stitch, Survey }
 import ./carry { Entry, PageNumber, Part, Value, rejoined }
 import ./losses { Side, Stretch }
@@ -143,8 +142,14 @@ fn shown_values(entry: Entry) -> [Value; column_count] {
     }
   }
 
-  :lost(page) = entry.beginning else return entry.values
-  arrays.map(entry.values, value => if value is :empty { Value.lost(page) } else { value })
+  var values = copy entry.values
+  if entry.beginning is :lost(page) {
+    for edit value in values {
+      if value is :empty { value = :lost(page) }
+    }
+  }
+
+  values
 }
 
 fn date_and_place(values: [Value]) -> Text {
