@@ -43,7 +43,7 @@ None.
   under them.
 - `lost`, like `blank`, has no capitals and no arrow. Comments and empty lines may stand between it
   and an entry's arrow. The refusals of other arrows are worded as on a page with no loss.
-- An entry beside a loss, with no arrow toward it, is taken to be whole, and its empty cells stay so.
+- An entry beside a loss, with no arrow toward it, counts as whole, and keeps its empty cells.
 - If an entry's first cell in a column is a ditto mark that meets a loss, the entry and the ditto
   marks under it have `?` there, whatever its later parts write.
 - A join doesn't list a part whose arrow meets a loss on its own page, unless its entry crosses that
