@@ -291,6 +291,16 @@ fn Carry.read_line(edit self, page: PageNumber, line: Line, edit entries: List<E
     }
   }
 
+  // These two steps make the proof quicker and steadier.
+  prove if (old self).keeps_first_dates(old entries) { entry.has_first_dates() }
+  prove every history: History {
+    if (old self).follows(history) {
+      every column in 0..column_count {
+        reading(@above[column]) == history.with_part(Part { page, line }).above(column)
+      }
+    }
+  }
+
   prove every history: History {
     if (old self).has_read(history, old entries) and not line.runs_on {
       history.with_part(Part { page, line }).is_listed_by(entries + [entry], :unmatched)
