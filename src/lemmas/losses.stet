@@ -65,7 +65,6 @@ proof fn spliced_history(
 
   if rest.last() is some(last) {
     others = rest[..rest.size - 1]
-    prove (later + rest)[..later.size + rest.size - 1] == later + others
     spliced_history(earlier, whole, later, others, torn)
     arriving = history(later + others).with_gap(last_number(later + others), last.number)
     spliced_items(earlier, arriving, torn, last.number, last.items)
