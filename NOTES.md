@@ -1,11 +1,13 @@
 # Notes
 
 ## Open questions about the spec
-None.
+- Should a page be withdrawn while someone else has claimed it for a correction? The ticket has the
+  page end up free, which would break rule 5. So that's refused, in a message that names the holder,
+  until they release it or it's freed by force.
 
 ## Rules that must always hold
 1. An entry that spans pages appears exactly once, even when both pages finish together, and no
-   line that I typed is lost.
+   line that I typed is lost, unless I withdraw its page.
 2. A ditto mark is never filled in across a missing page.
 3. The final index is the same whatever order the pages were completed in.
 4. After a correction, the index has nothing left over from the old text, however many pages on it
@@ -19,6 +21,8 @@ None.
 9. `init` never starts a book that's too small for a page already submitted there.
 10. Nothing crosses a loss: no ditto mark is filled in, and no entry is joined, across one.
 11. A book with no `lost` line gives every answer as it did before losses could be marked.
+12. After a withdrawal, the index is what it would be if that page had never been submitted.
+13. A withdrawal that's refused changes nothing.
 
 ## Other rules
 - The parts of an entry are joined only if both are marked. A marked part with no partner is kept
@@ -61,11 +65,18 @@ None.
 - A page that's being corrected stays in the index with its old text until the new one is submitted.
 - Sending your last text for a page again succeeds without a claim, and changes nothing, unless it's
   a text that an earlier version took and this one refuses.
+- Withdrawing a page ends your own claim on it. Someone who didn't submit its latest text is told who
+  did, whoever holds the page.
+- A withdrawal also makes and reports any joins that are open in the run of finished pages after it,
+  so a damaged page there leaves it withdrawn but not rejoined. It reads no earlier page.
+- If a page's own joins can't be removed, it keeps its text, and the withdrawal exits with 3.
+- A withdrawal waits for running commands to end, and they wait for it.
 - `index`, `losses` and `status` wait for running commands to end, and need write access, for the
   lock. `losses` reads only the pages, and leaves any open join as it is.
 - In `losses`, an entry with no date gives an empty side, and a blank page doesn't end a stretch.
 - A damaged page file stops the commands that read it, and is never overwritten. A join that's
   damaged or can't be read counts as open, and is made again if it can be. It never stops `index`.
 - With no book.json, `init` reads the pages beyond the size that it's given, from the highest down,
-  so a damaged one there stops it. A page that was only claimed and released doesn't count as taken.
+  so a damaged one there stops it. A page that was withdrawn, or only claimed and released, doesn't
+  count as taken.
 - No link inside the book's folder is followed.
