@@ -7,7 +7,8 @@
 //
 // Files are replaced whole, by a rename, and each is only changed under its own lock. The locks are
 // flocks, so the system frees them however a process ends. Every command that changes something
-// also shares the lock locks/book, which a command takes alone to see the book at one instant.
+// also shares the lock locks/book, which a command takes alone to see the book at one instant, or
+// to withdraw a page.
 import file_details
 import io
 import json { Json }
@@ -16,7 +17,7 @@ import ./carry { Carry, Entry, PageNumber }
 import ./index
 import ./join { FinishedPage, Join }
 import ./losses { Stretch }
-import ./page { Name, Page }
+import ./page { Name, Page, Refusal }
 import ./rules { is_index_of }
 import ./transcription
 
@@ -33,7 +34,6 @@ pub type Problem =
   | too_small(highest_taken: PageNumber)
   | no_such_page(page_count: PageNumber)
   | no_free_page
-  | not_submitted
 
 pub data Damaged { file: Text, reason: Text }
 pub data JoinsLeftOpen { cause: Text }
@@ -154,9 +154,22 @@ pub fn Book.submit(self, number: PageNumber, name: Name, source: Str) -> List<St
   }
 }
 
+// This has the book to itself, so nobody who has read the page can save a join for it afterward.
+pub fn Book.withdraw(self, number: PageNumber, name: Name) {
+  _alone = @lock("book")
+  @change_page(number, (edit page) => {
+    page.withdraw(name)
+
+    // These go before the page is saved. A crash then only leaves them open, where otherwise it
+    // could leave them to be taken for the joins of the page's next text.
+    if number > 1 { @folder.remove(join_file(number - 1)) }
+    @folder.remove(join_file(number))
+  })
+}
+
 pub fn Book.source(self, number: PageNumber) -> Text {
   @check_number(number)
-  submission = @page(number).submission else fail Problem.not_submitted
+  submission = @page(number).submission else fail Refusal.not_submitted
   submission.source
 }
 

@@ -14,6 +14,7 @@ type Command =
   | claim_page(book: cli.File, page: PageNumber?, Volunteer)  // claim a page, or the first free one
   | release(book: cli.File, page: PageNumber, Release)  // give a claimed page back
   | submit(book: cli.File, page: PageNumber, file: cli.File?, Volunteer)  // hand in a claimed page
+  | withdraw(book: cli.File, page: PageNumber, Volunteer)  // take back a page that you submitted
   | show(book: cli.File, page: PageNumber)  // print a page as it was submitted
   | index(book: cli.File)  // print the index
   | losses(book: cli.File)  // list what's lost, with the dates on each side
@@ -58,6 +59,10 @@ fn run(command: Command) -> Text {
       stitches = opened.submit(number, volunteer.name, read_source(file))
       "Page {number} is saved.\n{stitches.map(report.stitch).join("")}"
     }
+    :withdraw(folder, number, volunteer) => {
+      book.open(folder.path()).withdraw(number, volunteer.name)
+      "Page {number} is withdrawn.\n"
+    }
     :show(folder, number) => book.open(folder.path()).source(number)
     :index(folder) => {
       opened = book.open(folder.path())
@@ -90,7 +95,6 @@ fn problem_text(problem: book.Problem) -> Text {
       "that's too few pages, since page {number} is already claimed or submitted"
     :no_such_page(count) => "the book has only {count.with_noun("page")}"
     :no_free_page => "there's no free page"
-    :not_submitted => "that page hasn't been submitted"
   }
 }
 
@@ -98,6 +102,8 @@ fn refusal_text(refusal: page.Refusal) -> Text {
   match refusal {
     :held_by(holder) => "that page is claimed by {holder}"
     :not_claimed => "claim that page before you submit it"
+    :not_submitted => "that page hasn't been submitted"
+    :submitted_by(volunteer) => "only {volunteer}, who submitted that page, can withdraw it"
   }
 }
 

@@ -104,7 +104,7 @@ test "a book that has lost its book.json can't be started again too small" with 
   })
 }
 
-type PageState = untouched | released | claimed | submitted | being_corrected
+type PageState = untouched | released | claimed | submitted | being_corrected | withdrawn
 
 // There are enough pages for their files' names to sort differently from their numbers.
 test "whatever is in the folder, init refuses just the sizes that would hide a page" (
@@ -115,13 +115,14 @@ test "whatever is in the folder, init refuses just the sizes that would hide a p
     var highest = 0
     for at, state in states {
       number = at + 1
-      if state is :submitted | :being_corrected { save_page(number, "||||a") }
+      if state is :submitted | :being_corrected | :withdrawn { save_page(number, "||||a") }
       if state is :released | :claimed | :being_corrected {
         _ = output_of("claim b {number} --as Ann")
       }
 
       if state is :released { _ = output_of("release b {number} --as Ann") }
-      if state is not :untouched | :released { highest = number }
+      if state is :withdrawn { _ = withdraw(number) }
+      if state is not :untouched | :released | :withdrawn { highest = number }
     }
 
     remove_file("b/book.json")
@@ -699,6 +700,110 @@ test "a date that an earlier version ran together in a saved join goes no furthe
       """
     expect output_of("index b").contains("2 | 2 March 1743 | Oakley | Ann Cole")
     expect not output_of("status b").contains("open")
+  })
+}
+
+fn withdraw(number: Int) -> Text { output_of("withdraw b {number} --as Ann") }
+
+test "a withdrawn page is missing and free, and no earlier text comes back" with scenarios {
+  with_book(3, () => {
+    _ = submit(1, first_page)
+    readers = ["index b", "losses b", "status b", "show b 2"]
+    untouched = readers.map(reader => run_command(reader))
+
+    _ = output_of("claim b 2 --as Bob")
+    _ = output_of("submit b 2 --as Bob", input: "||||earlier")
+    source = each(second_page, "blank", "lost", "->||||Smith\nlost\n||||Ann")
+    _ = submit(2, source)
+    if each(false, true) { _ = output_of("claim b 2 --as Ann") }
+
+    expect withdraw(2) == "Page 2 is withdrawn.\n"
+    expect readers.map(reader => run_command(reader)) == untouched
+    expect run_command("submit b 2 --as Ann", input: source)
+      == failure(1, "claim that page before you submit it")
+    expect output_of("claim b --as Cy") == "Page 2 is yours.\n"
+  })
+}
+
+test "a withdrawn page's next submission is a first one, even with the same text" with scenarios {
+  with_book(3, () => {
+    sources = [first_page, second_page, "blank"]
+    number = each(1..=3)
+    for other in 1..=3 {
+      if other != number { _ = submit(other, sources[other - 1]) }
+    }
+
+    first = (submit(number, sources[number - 1]), output_of("status b"))
+    if each(false, true) { _ = submit(number, "||||corrected") }
+    _ = withdraw(number)
+    _ = output_of("index b")
+    expect (submit(number, sources[number - 1]), output_of("status b")) == first
+  })
+}
+
+// Returns the files of the first four pages and their joins.
+fn saved_files() -> List<Text?> {
+  [1, 2, 3, 4].flat_map(at => [read_file("b/pages/{at}.json"), read_file("b/joins/{at}.json")])
+}
+
+test "only the latest text's volunteer can withdraw it, and a refusal changes nothing"
+    with scenarios {
+  with_book(5, () => {
+    for number in 1..=3 { _ = submit(number, "||||a") }
+    _ = output_of("claim b 2 --as Bob")
+    _ = output_of("submit b 2 --as Bob", input: "||||b")
+    for number in [3, 4] { _ = output_of("claim b {number} --as Cy") }
+    before = saved_files()
+
+    for (number, name, author) in [
+      (2, "Ann", "Bob"),
+      (2, "bob", "Bob"),
+      (3, "Bob", "Ann"),
+      (3, "Cy", "Ann"),
+    ] {
+      expect run_command("withdraw b {number} --as {name}")
+        == failure(1, "only {author}, who submitted that page, can withdraw it")
+    }
+
+    for number in 4..=6 {
+      for name in ["Ann", "Cy"] {
+        result = run_command("withdraw b {number} --as {name}")
+        expect result.exit_code == 1 and result == run_command("show b {number}")
+      }
+    }
+
+    expect run_command("withdraw b 1").exit_code == 2
+    expect saved_files() == before
+  })
+}
+
+test "a page isn't withdrawn from under someone who's correcting it" with scenarios {
+  with_book(3, () => {
+    for number in 1..=3 { _ = submit(number, "||||a") }
+    _ = output_of("claim b 2 --as Bob")
+    before = saved_files()
+    expect run_command("withdraw b 2 --as Ann") == failure(1, "that page is claimed by Bob")
+    expect saved_files() == before
+
+    _ = output_of("release b 2 --as Ann --force")
+    expect withdraw(2) == "Page 2 is withdrawn.\n"
+  })
+}
+
+test "a page keeps its text if its file is damaged, or its joins can't be removed" with scenarios {
+  with_book(3, () => {
+    for number in 1..=3 { _ = submit(number, "||||a") }
+    path = each("b/pages/2.json", "b/joins/1.json", "b/joins/2.json")
+    if path.contains("pages") {
+      write_file(path, "?")
+    } else {
+      main_host().edit_disk((edit disk) => disk.denied = [path])
+    }
+
+    before = read_file("b/pages/2.json")
+    result = run_command("withdraw b 2 --as Ann")
+    expect result.exit_code == 3 and result.stderr.contains(path)
+    expect read_file("b/pages/2.json") == before
   })
 }
 

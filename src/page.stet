@@ -13,7 +13,7 @@ pub data Submission { volunteer: Name, revision: Int, source: Text }
 pub type Page { pub readonly holder: Name? = none, pub readonly submission: Submission? = none }
 pub Page is Json { is_saved = true }
 
-pub type Refusal = held_by(Name) | not_claimed
+pub type Refusal = held_by(Name) | not_claimed | not_submitted | submitted_by(Name)
 
 pub fn Page.new() -> Page { Page {} }
 
@@ -62,6 +62,14 @@ pub fn Page.submit(edit self, name: Name, source: Str) {
   revision = (@submission?.revision else 0) + 1
   @submission = Submission { volunteer: name, revision, source }
   @holder = none
+}
+
+// Leaves the page free, so it's refused while anyone else holds it.
+pub fn Page.withdraw(edit self, name: Name) {
+  last = @submission else fail Refusal.not_submitted
+  if last.volunteer != name { fail Refusal.submitted_by(last.volunteer) }
+  @refuse_others(name)
+  self = Page.new()
 }
 
 fn Page.refuse_others(self, name: Name) {
