@@ -144,18 +144,11 @@ pub fn Book.submit(self, number: PageNumber, name: Name, source: Str) -> List<St
     page.submit(name, source)
   })
 
-  @stitch_around(number) catch failure {
-    fail JoinsLeftOpen {
-      cause: match failure {
-        io.Error(e) => e.unquoted()
-        Damaged(damage) => damage.message()
-      },
-    }
-  }
+  @finish_joins(number)
 }
 
 // This has the book to itself, so nobody who has read the page can save a join for it afterward.
-pub fn Book.withdraw(self, number: PageNumber, name: Name) {
+pub fn Book.withdraw(self, number: PageNumber, name: Name) -> List<Stitch> {
   _alone = @lock("book")
   @change_page(number, (edit page) => {
     page.withdraw(name)
@@ -165,6 +158,8 @@ pub fn Book.withdraw(self, number: PageNumber, name: Name) {
     if number > 1 { @folder.remove(join_file(number - 1)) }
     @folder.remove(join_file(number))
   })
+
+  if number == @page_count { [] } else { @finish_joins(number + 1) }
 }
 
 pub fn Book.source(self, number: PageNumber) -> Text {
@@ -251,6 +246,18 @@ fn Book.change_page<E>(self, number: PageNumber, change: fn(edit Page) fails E) 
   var page = @page(number)
   change(edit page)
   @folder.save(page_file(number), file_text(page))
+}
+
+// For after a page has been changed, when a failure mustn't be taken to mean that it wasn't.
+fn Book.finish_joins(self, number: PageNumber) -> List<Stitch> {
+  @stitch_around(number) catch failure {
+    fail JoinsLeftOpen {
+      cause: match failure {
+        io.Error(e) => e.unquoted()
+        Damaged(damage) => damage.message()
+      },
+    }
+  }
 }
 
 // Makes the joins on both sides of a page, and any that are open in its run of finished pages, as a

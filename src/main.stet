@@ -60,8 +60,8 @@ fn run(command: Command) -> Text {
       "Page {number} is saved.\n{stitches.map(report.stitch).join("")}"
     }
     :withdraw(folder, number, volunteer) => {
-      book.open(folder.path()).withdraw(number, volunteer.name)
-      "Page {number} is withdrawn.\n"
+      stitches = book.open(folder.path()).withdraw(number, volunteer.name)
+      "Page {number} is withdrawn.\n{stitches.map(report.stitch).join("")}"
     }
     :show(folder, number) => book.open(folder.path()).source(number)
     :index(folder) => {
@@ -124,6 +124,8 @@ fn main() -> u8 {
       transcription.Invalid(e) => complain(refused, "line {e.line_number}: {e.mistake.message}")
       NotText(_) => complain(refused, "the transcription isn't UTF-8 text")
       book.Damaged(damage) => complain(file_trouble, damage.message())
+      book.JoinsLeftOpen(e) if command is :withdraw(_, _, _) =>
+        complain(file_trouble, "the page is withdrawn, but a later join may be open: {e.cause}")
       book.JoinsLeftOpen(e) =>
         complain(file_trouble, "the page is saved, but not joined: {e.cause}")
       io.Error(e) => complain(file_trouble, e.unquoted())

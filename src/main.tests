@@ -736,7 +736,6 @@ test "a withdrawn page's next submission is a first one, even with the same text
     first = (submit(number, sources[number - 1]), output_of("status b"))
     if each(false, true) { _ = submit(number, "||||corrected") }
     _ = withdraw(number)
-    _ = output_of("index b")
     expect (submit(number, sources[number - 1]), output_of("status b")) == first
   })
 }
@@ -804,6 +803,105 @@ test "a page keeps its text if its file is damaged, or its joins can't be remove
     result = run_command("withdraw b 2 --as Ann")
     expect result.exit_code == 3 and result.stderr.contains(path)
     expect read_file("b/pages/2.json") == before
+  })
+}
+
+test "a page that was typed under the wrong number is taken back, and then typed" with scenarios {
+  with_book(5, () => {
+    for at, source in [
+      "7 | Mar | 1742 | Oakley | Mary Reed\n9 | \" | \" | \" | John, son of Wil= ->\n",
+      "3 | Jun | 1760 | Ashby | Tom Hill\n",
+      "2 | Apr | \" | \" | Ann Cole\n",
+      "5 | \" | \" | \" | Eve Cole\n",
+    ] {
+      save_page(at + 1, source)
+    }
+
+    expect output_of("index b") == """
+      1 | 7 Mar 1742 | Oakley | Mary Reed
+      2 | 3 Jun 1760 | Ashby | Tom Hill
+      3 | 2 Apr 1760 | Ashby | Ann Cole
+      4 | 5 Apr 1760 | Ashby | Eve Cole
+
+      Unfinished:
+      1 | 9 Mar 1742 | Oakley | John, son of Wil= -> | no later page has its ending
+
+      4 finished, 1 unfinished. Pages missing: 5.
+
+      """
+    expect withdraw(2) == "Page 2 is withdrawn.\nRejoined pages 3 and 4, carrying 2 Apr ? | ?\n"
+    expect output_of("index b") == """
+      1 | 7 Mar 1742 | Oakley | Mary Reed
+
+      Unfinished:
+      1 | 9 Mar 1742 | Oakley | John, son of Wil= -> | awaits page 2
+      3 | 2 Apr ? | ? | Ann Cole | awaits page 2
+      4 | 5 Apr ? | ? | Eve Cole | awaits page 2
+
+      1 finished, 3 unfinished. Pages missing: 2, 5.
+
+      """
+    expect output_of("claim b --as Bob") == "Page 2 is yours.\n"
+    expect output_of("submit b 2 --as Bob", input: "-> | | | | liam Smith\n") == """
+      Page 2 is saved.
+      Joined pages 1 and 2, carrying 9 Mar 1742 | Oakley
+        1-2 | 9 Mar 1742 | Oakley | John, son of William Smith
+      Joined pages 2 and 3, carrying 9 Mar 1742 | Oakley
+      Rejoined pages 3 and 4, carrying 2 Apr 1742 | Oakley
+
+      """
+    expect run_command("withdraw b 2 --as Ann")
+      == failure(1, "only Bob, who submitted that page, can withdraw it")
+    expect run_command("withdraw b 5 --as Ann") == failure(1, "that page hasn't been submitted")
+    expect output_of("status b") == """
+      Page 1: revision 1 by Ann
+      Page 2: revision 1 by Bob
+      Page 3: revision 1 by Ann
+      Page 4: revision 1 by Ann
+      Free pages: 5
+
+      """
+  })
+}
+
+test "a withdrawal redoes the joins that it reaches, and no others" with scenarios {
+  with_book(6, () => {
+    for at, source in [
+      "9|Mar|1742|Oakley|a ->",
+      "blank",
+      "->||||b ->",
+      "->||||c\n2|Apr|1743|Elm|d",
+      "do||||e",
+      "do||||f",
+    ] {
+      _ = submit(at + 1, source)
+    }
+
+    if each(false, true) { age_joins(6, spoil: false) }
+    expect withdraw(1) == """
+      Page 1 is withdrawn.
+      Rejoined pages 2 and 3, carrying ? ? ? | ?
+      Rejoined pages 3 and 4, carrying ? ? ? | ?
+        3-4 | ? ? ? | ? | -> b c | awaits page 1
+
+      """
+    expect not output_of("status b").contains("open")
+    expect withdraw(4) == "Page 4 is withdrawn.\nRejoined pages 5 and 6, carrying ? ? ? | ?\n"
+    for number in [5, 6] { expect withdraw(number) == "Page {number} is withdrawn.\n" }
+  })
+}
+
+test "only a later damaged page troubles a withdrawal, which says that it went through"
+    with scenarios {
+  with_book(5, () => {
+    for number in 1..=5 { _ = submit(number, "||||a") }
+    save_page(3, "?")
+    expect withdraw(4) == "Page 4 is withdrawn.\n"
+
+    damage = "b/pages/3.json is damaged: expected day | month | year | place | entry"
+    expect run_command("withdraw b 1 --as Ann")
+      == failure(3, "the page is withdrawn, but a later join may be open: {damage}")
+    expect run_command("show b 1") == failure(1, "that page hasn't been submitted")
   })
 }
 
