@@ -1136,6 +1136,49 @@ test "any order of submissions and corrections gives the model's index" (
   })
 }
 
+// A step with no draft withdraws its page. The model then has none, as if it had never had one.
+test "withdrawals among the submissions give the model's index and joins" (
+  start: [Draft; 5],
+  steps: List<(SmallBookPage, Draft?)>,
+) with scenarios {
+  set_time_limit(120s)
+  with_book(5, () => {
+    for at, page in start { _ = submit(at + 1, page.source(at + 1)) }
+    var latest = start.map(page => some(page))
+    for (number, step) in steps {
+      had_text = latest[number - 1] is not none
+      earlier = copy latest
+      latest[number - 1] = step
+      if step is some(draft) {
+        printed = submit(number, draft.source(number))
+        expect_joins_as_model(printed, number, latest)
+        for left in [number - 1, number] {
+          expect had_text or not printed.contains("Rejoined pages {left} and")
+        }
+      } else if had_text {
+        printed = withdraw(number)
+        expect_joins_as_model(printed, number, latest)
+        expect not printed.contains("Joined")
+        for left in 1..5 {
+          is_reported = printed.contains("Rejoined pages {left} and")
+          if left <= number {
+            expect not is_reported
+          } else if latest[left - 1] is not none and latest[left] is not none {
+            expect is_reported or model.carried(earlier[..left]) == model.carried(latest[..left])
+          }
+        }
+      } else {
+        expect run_command("withdraw b {number} --as Ann") == run_command("show b {number}")
+      }
+
+      expect not output_of("status b").contains("open")
+    }
+
+    expect output_of("losses b") == model.losses(latest)
+    expect output_of("index b") == model.index(latest)
+  })
+}
+
 test "whatever a saved join holds, the next page is saved and the index is right" (
   pages: [Draft; 3],
   saved: Join,
@@ -1295,6 +1338,83 @@ test "submissions at once leave none of an earlier version's joins open" with sc
     expect not printed.join("").contains("stale")
     expect not output_of("status b").contains("open")
     expect output_of("index b").contains("5 | Mar |  | x")
+  })
+}
+
+// Ann's page 2 gives its place to pages 3 and 4. Bob holds page 1, and Cy is correcting page 3.
+fn with_wrong_page(scene: fn()) {
+  with_book(5, () => {
+    for at, place in ["Ashby", "do", "do", "do"] { _ = submit(at + 2, "|||{place}|x") }
+    write_file("page", "|Mar||do|y")
+    for (number, name) in [(1, "Bob"), (3, "Cy")] { _ = output_of("claim b {number} --as {name}") }
+    scene()
+  })
+}
+
+const withdrawal = "withdraw b 2 --as Ann"
+
+test "a withdrawal and another command act as if one came after the other" with scenarios {
+  set_time_limit(120s)
+  with_wrong_page(() => {
+    other = each(
+      withdrawal,
+      "withdraw b 4 --as Ann",
+      "submit b 1 page --as Bob",
+      "submit b 3 page --as Cy",
+      "claim b 2 --as Dot",
+      "claim b --as Dot",
+      "index b",
+      "status b",
+    )
+
+    (first, second) = each((withdrawal, other), (other, withdrawal))
+    check_concurrent(first, second, reads: ["status b", "index b"])
+  })
+}
+
+test "submissions beside a withdrawal leave none of its page's joins behind" with scenarios {
+  with_wrong_page(() => {
+    commands = [withdrawal, "submit b 1 page --as Bob", "submit b 3 page --as Cy"]
+    _ = simulate(only: [], () => tasks.map_index(3, at => output_of(commands[at])))
+    expect not output_of("status b").contains("open")
+    expect not expect_first_submission().contains("open")
+  })
+}
+
+// Pages 1 and 3 are finished, and page 2 is free. Returns the status after its submission, where a
+// later power cut may have left joins open, since they aren't synced.
+fn expect_first_submission() -> Text {
+  printed = submit(2, "|||Ashby|x")
+  for left in [1, 2] { expect printed.contains("\nJoined pages {left} and") }
+  status = output_of("status b")
+  expect status.contains("Page 2: revision 1 by Ann\n")
+  expect output_of("index b").contains("5 |  | Ashby | x\n")
+  status
+}
+
+test "whatever fails, a withdrawal happens completely or not at all" with scenarios {
+  set_time_limit(120s)
+  with_wrong_page(() => {
+    _ = output_of("submit b 1 page --as Bob")
+    check_all_or_nothing(withdrawal, reads: ["index b", "status b"])
+  })
+}
+
+test "whatever fails during a withdrawal, the page's next submission is a first one"
+    with scenarios {
+  set_time_limit(120s)
+  with_wrong_page(() => {
+    _ = output_of("submit b 1 page --as Bob")
+    result = simulate(() => run_command(withdrawal))
+
+    // A power cut may still undo a withdrawal that failed. A claim syncs the page as it stands.
+    _ = output_of("claim b 2 --as Ann")
+    if run_command("show b 2").exit_code == 0 {
+      expect result.exit_code != 0
+      _ = output_of(withdrawal)
+    }
+
+    _ = expect_first_submission()
   })
 }
 
