@@ -149,6 +149,22 @@ pub fn Book.submit(self, number: PageNumber, name: Name, source: Str) -> List<St
 
 // This has the book to itself, so nobody who has read the page can save a join for it afterward.
 pub fn Book.withdraw(self, number: PageNumber, name: Name) -> List<Stitch> {
+  // A withdrawal that's refused has saved nothing and removed nothing.
+  claim if fails Refusal(_) or fails Problem(_) {
+    io.Folder.save never called and io.Folder.remove never called
+  }
+
+  // Nobody is told that a page is withdrawn until its file has been synced.
+  claim if succeeds or fails JoinsLeftOpen(_) {
+    any io.Folder.save(_, file, _, _, durable) returned _ { file == page_file(number) and durable }
+  }
+
+  // Nothing is removed but the page's own joins, and only once its record has let this name do so.
+  claim before io.Folder.remove(_, file, _) {
+    Page.withdraw(name: name) returned _
+      and (file == join_file(number) or (number > 1 and file == join_file(number - 1)))
+  }
+
   _alone = @lock("book")
   @change_page(number, (edit page) => {
     page.withdraw(name)

@@ -66,6 +66,14 @@ pub fn Page.submit(edit self, name: Name, source: Str) {
 
 // Leaves the page free, so it's refused while anyone else holds it.
 pub fn Page.withdraw(edit self, name: Name) {
+  claim succeeds == (old @submission?.volunteer == name and not (old self).is_held_by_other(name))
+  claim if succeeds { @holder is none and @submission is none } else { self == old self }
+
+  // Nobody loses a text or a claim by someone else's withdrawal.
+  claim if old @submission is some(text) and text.volunteer != name { @submission == text }
+  claim if old @holder is some(holder) and holder != name { @holder == holder }
+  claim never panics
+
   last = @submission else fail Refusal.not_submitted
   if last.volunteer != name { fail Refusal.submitted_by(last.volunteer) }
   @refuse_others(name)
