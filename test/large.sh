@@ -12,13 +12,20 @@ seq 40 | sed 's/.*/& | do | do | do | John, son of William Smith/' > dittos
 
 "$PROGRAM" init book --pages 1000 > /dev/null
 for page in $(seq 2 1000); do submit "$page" dittos; done
-"$PROGRAM" index book > index
-[ "$(grep -c 'awaits page 1$' index)" = 39960 ]
+"$PROGRAM" index book > awaiting
+[ "$(grep -c 'awaits page 1$' awaiting)" = 39960 ]
 
 submit 1 first
 [ "$(grep -c 'carrying 40 Mar 1742 | Oakley' submitted)" = 999 ]
 "$PROGRAM" index book > index
 [ "$(grep -c ' Mar 1742 | Oakley | ' index)" = 40000 ]
+
+# Withdrawing page 1 gives the index from before it came, and it's then joined as a new page.
+"$PROGRAM" withdraw book 1 --as Ann > withdrawn
+[ "$(grep -c '^Rejoined .* carrying 40 ? ? | ?' withdrawn)" = 998 ]
+"$PROGRAM" index book | cmp - awaiting
+submit 1 first
+grep -q '^Joined pages 1 and 2' submitted
 
 # Page 1 turns out to be lost, and then page 1,000 is found to be in 20,000 scraps.
 echo lost > torn
@@ -42,3 +49,5 @@ last=9223372036854775807
 "$PROGRAM" claim huge $last --as Ann > /dev/null
 "$PROGRAM" submit huge $last torn --as Ann > /dev/null
 [ "$("$PROGRAM" losses huge)" = "$last | awaits page $((last - 1)) | end" ]
+[ "$("$PROGRAM" withdraw huge $last --as Ann)" = "Page $last is withdrawn." ]
+[ "$("$PROGRAM" status huge)" = "Free pages: 1-$last" ]

@@ -28,3 +28,13 @@ expect_text err 'no such file or folder'
 
 expect_exit 0 "$PROGRAM" --help
 expect_text out usage
+
+# README.md's way to move a page's lines to the right number.
+echo '3 | Jun | 1760 | Ashby | Tom Hill' | expect_exit 0 "$PROGRAM" submit book 2 --as Ann
+"$PROGRAM" show book 2 > lines.txt
+expect_exit 0 "$PROGRAM" claim book 3 --as Ann
+expect_exit 0 "$PROGRAM" submit book 3 lines.txt --as Ann
+expect_exit 0 "$PROGRAM" withdraw book 2 --as Ann
+expect_exit 0 "$PROGRAM" index book
+expect_text out '3 | 3 Jun 1760 | Ashby | Tom Hill'
+expect_text out '1 finished, 0 unfinished. Pages missing: 1-2.'
