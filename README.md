@@ -50,6 +50,7 @@ stitch index oakley
 | `claim BOOK [PAGE] --as NAME` | Claims that page, or the first free one |
 | `submit BOOK PAGE [FILE] --as NAME` | Saves FILE or standard input, ends the claim, and makes the joins |
 | `release BOOK PAGE --as NAME` | Gives a page back. `--force` frees someone else's |
+| `withdraw BOOK PAGE --as NAME` | Removes a page's text, and leaves the page missing and free |
 | `show BOOK PAGE` | Prints a page as it was typed |
 | `index BOOK` | Prints the finished entries, then the others with what each lacks |
 | `losses BOOK` | Lists what's lost, with the dates on each side |
@@ -73,6 +74,24 @@ The exit code is 1 for a refusal, 2 for a wrong command line, and 3 for trouble 
 
 Files get the folder's permissions. For volunteers with separate accounts, give the folder their
 group and mode 2770 before `init`.
+
+## A page that was typed under the wrong number
+Say that Ann submitted page 52's lines as page 2. To move them:
+```sh
+stitch show oakley 2 > lines.txt
+stitch claim oakley 52 --as Ann
+stitch submit oakley 52 lines.txt --as Ann
+stitch withdraw oakley 2 --as Ann
+```
+Look at `status` first: if page 52 already has a text, this replaces it, as a correction does.
+
+`withdraw` needs no claim. Page 2 is then as if nobody had touched it, and its next submission is
+revision 1. The later joins that it reached are made again. **Its text is gone, and no earlier one
+comes back,** so run `show` first if you want the lines.
+
+Only the volunteer who submitted the page's latest text can withdraw it, and not while someone else
+has claimed it. If a killed `withdraw` had already removed the text, running it again says that the
+page hasn't been submitted, and `index` finishes any joins that it left open.
 
 ## Typing a page
 - Each line is `day | month | year | place | entry`. Any of the first four may be empty.
@@ -182,6 +201,11 @@ Proved, of the rest:
   release it without force, and a submission succeeds only if the record then has its text.
 - A submission only counts as saved once that page's file has been saved with a sync. That the
   file then has the new text is only tested.
+- A page's record allows a withdrawal exactly when that volunteer submitted its text and nobody else
+  holds it. It then has no text and no holder, and after a refusal it's as it was.
+- A withdrawal that's refused saves and removes no file, though it may leave an empty lock file. No
+  withdrawal removes any file but the page's own two joins, or counts as done until the page's file
+  has been saved with a sync. That the file then has no text is only tested.
 - Where there's no book.json, `init` writes one only after it has read each page that it found beyond
   that size, and none was submitted or claimed. Finding those pages' files is only tested.
 
@@ -196,12 +220,16 @@ Only tested:
 - That a book with no `lost` line gives the answers that it did before losses could be marked.
 - That the files hold each page's latest text, so that the order of submissions and corrections
   doesn't affect the index.
+- That after a withdrawal the index is what it would be if the page had never been submitted, that
+  the right joins are reported, and that the page's next submission is a first one, even after a
+  crash.
 - That the saved joins get up to date, and that a submission reports the right ones after a crash.
 - That a finished or partly lost entry doesn't change as the other pages come.
 - That a book with an earlier version's joins gives the same answers as a new one, and that a
   join that's damaged or can't be read never changes the index.
 - The locks: that each join is made once when pages finish together, that a reader sees the book at
   one instant, and that a kill, a power cut or a failing disk loses no saved page. These run on a
-  simulated machine, and the racing submissions and kills with real processes too.
+  simulated machine, as do withdrawals beside other commands. The racing submissions and killed
+  corrections run with real processes too.
 
 Separate accounts and network file systems haven't been tried. The folder has to support flock.
