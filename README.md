@@ -170,8 +170,8 @@ Proved, of the entries that are made from the parsed pages (src/index.stet and s
   between them. Lines are never joined without an arrow on both sides, and an entry with an unpaired
   arrow is marked as lacking its beginning or its ending.
 - Each entry's day, month, year and place are exactly what the rules above give, as src/rules.stet
-  defines them. That covers which value each ditto mark gets, broken values, places, and each `?`,
-  apart from one for a column that's empty after a lost beginning, which is added for printing.
+  defines them. That covers which value each ditto mark gets, broken values, places, and which
+  values are unknown.
 - Nothing crosses a missing page: the entries on each side are the same as if the other side had
   never been submitted. A value is known only if a line since that page writes in its column, and a
   ditto mark that can't be filled in is never taken for an empty cell.
@@ -186,31 +186,33 @@ Proved, of the rest:
 - The index's text lists each entry once, with the joined text of all its parts. An entry is listed
   and counted as finished exactly when it has both ends and no unknown value, and as partly lost
   exactly when it lacks something and all that it lacks is lost.
-- The values that are picked for printing are the entry's own, except that an empty one is lost if
-  the entry's beginning is.
-- The search for stretches finds none only in a book with no losses.
+- The date and place that are picked for printing are the entry's own, except that an empty column
+  counts as unknown if the entry's beginning is lost.
+- The search that `losses` makes comes up empty exactly when no page has a loss.
 - A join that's given the right values from the page before carries the right ones on, by the same
   rules as the index. A break between finished pages counts as open exactly when its saved join is
   missing, is for other revisions, or carries anything else.
 - Parsing gives as many lines as there are rows that aren't comments or empty, unless the page is
   `blank`, and just the rows that say `lost` are losses. Picking out those rows, and refusing a
   comment that may be an entry or an arrow that's out of place, are only tested.
-- Parsing never takes a ditto mark that's alone in its column for a value. That the program has the
-  list above, and finds a mark whatever its capitals and the spaces around it, is only tested.
-- Of a page's record: only its holder's submission changes its text, nobody else can claim it or
-  release it without force, and a submission succeeds only if the record then has its text.
-- A submission only counts as saved once that page's file has been saved with a sync. That the
-  file then has the new text is only tested.
-- A page's record allows a withdrawal exactly when that volunteer submitted its text and nobody else
-  holds it. It then has no text and no holder, and after a refusal it's as it was.
+- A cell that's recognized as a ditto mark is never kept as a value. Recognizing the marks on the
+  list above is only tested, and **a mark with an invisible character beside it is missed**
+  (REVIEWS.md).
+- A submission changes a page only if you hold it, and succeeds only if the page then has your text.
+  While you hold a page, nobody else can claim it, and only `--force` lets them release it.
+- You can withdraw a page exactly when its text is recorded under your name and nobody else holds
+  it. It then has no text and no holder. That the name recorded is that of whoever submitted the
+  latest text is only tested.
 - A withdrawal that's refused saves and removes no file, though it may leave an empty lock file. No
-  withdrawal removes any file but the page's own two joins, or counts as done until the page's file
-  has been saved with a sync. That the file then has no text is only tested.
+  withdrawal deletes any file but the page's own two joins.
+- A submission or a withdrawal only counts as done once the page's file has been synced to disk.
 - Where there's no book.json, `init` writes one only after it has read each page that it found beyond
   that size, and none was submitted or claimed. Finding those pages' files is only tested.
 
-The proofs cover the calls that return, and stop at the files and at the commands that pass these
-results on. That the pages are passed to the index in book order is checked on every call.
+The proofs don't rule out a crash or a hang. They don't cover what's written in the files, or how
+the commands pass these results on. So the rules on who may change a page are proved only of its
+record in memory, for one command at a time. That the pages are passed to the index in book order is
+checked on every call.
 
 Only tested:
 - What each typed line parses to. Generated pages have to read back as they were typed.
@@ -220,6 +222,8 @@ Only tested:
 - That a book with no `lost` line gives the answers that it did before losses could be marked.
 - That the files hold each page's latest text, so that the order of submissions and corrections
   doesn't affect the index.
+- That a withdrawal clears the text from its page's file, and that neither a withdrawal nor a
+  submission changes another page.
 - That after a withdrawal the index is what it would be if the page had never been submitted, that
   the right joins are reported, and that the page's next submission is a first one, even after a
   crash.
