@@ -83,3 +83,70 @@ Each of these was seen. They may be deliberate, but could hurt a user.
 - A book of 5,000 pages and 245,000 entries, and a page of 500,000 lines. No command took 2 s.
 
 Separate accounts, network file systems and real power cuts weren't tried.
+
+## 2027-01-09, a second review, of 67680d6
+
+One new bug, a small one. The code is the same as in the review above, so its two bugs are still open.
+
+### Bug
+
+**A `=` that stands alone is dropped when the page breaks after it.** Indexers write `=` for "married".
+```sh
+stitch init b --pages 2
+stitch claim b 1 --as Ann
+stitch submit b 1 --as Ann <<'END'
+7 | Mar | 1742 | Oakley | John Smith = Mary Reed
+9 | "   | "    | "      | Tom Cole = ->
+END
+stitch claim b 2 --as Bob
+echo '-> | | | | Ann Hale' | stitch submit b 2 --as Bob
+stitch index b
+```
+The second entry should be `Tom Cole = Ann Hale`. README.md has a broken *word* end with `=`, and no
+word is broken here. The program prints this, with no warning, though `show` still has the sign:
+```
+1 | 7 Mar 1742 | Oakley | John Smith = Mary Reed
+1-2 | 9 Mar 1742 | Oakley | Tom Cole Ann Hale
+
+2 finished, 0 unfinished. No pages missing.
+```
+Nor is such a `=` read as a broken word: `Wil = ->` and `liam` give `Wil liam`.
+
+### For the owner to decide
+Each of these was seen. They follow the rules as written, or no rule covers them, but could hurt a user.
+- **A wrong page number can erase someone else's page for good.** Ann has submitted the real page 2.
+  Bob claims 2 by mistake, and is told only `Page 2 is yours.` He submits page 52's lines, and then
+  withdraws them. Her text is gone. `claim` doesn't say that a page already has a text.
+- **Some common forms of a listed ditto mark are values.** `“”` and `””` (a curled `""`) and `""""`
+  (a `"` in CSV) aren't on the list, though `‘’` and `’’` are. So `8 | “” | ”” | """" | John` is a
+  finished entry even after a missing page, and the ditto marks below repeat those marks.
+- **A split entry can get a date that neither page gives.** Under `30 | Dec | 1742`, the parts
+  `31 | " | | " | John ->` and `-> | Jan | 1743 | | Smith` are finished as `31 Dec 1743`, a year late.
+- **A loss typed in columns lets ditto marks through.** `lost | | | | corner torn` is a finished entry
+  with the day `lost`, and the line below gets its month, year and place from above the tear.
+- **A comment can swallow an entry.** If one file ends with `# foot of left column` and no newline,
+  `cat` joins it to the next file's first line. That entry isn't in the index, and the ditto marks
+  under it get the date and place from the entry before. Nothing is refused.
+- **A forgotten arrow spreads fragments, as a loss does.** After `9 | Sep= | 1742 | Nether | John Wil=`,
+  the part `-> | tember | | Stowey | liam` is flagged. But the ditto marks under it give a finished
+  entry at `10 tember 1742 | Stowey`, and `John Wil=` is finished too.
+- **A `submit` that's waiting for its input keeps the book that it began with.** If the folder is
+  renamed and a copy put in its place meanwhile, `Page 1 is saved.` is true only of the old folder.
+  If the book is enlarged meanwhile, the old last page isn't joined to the next until `index` is run.
+
+### What else was tried, with nothing found
+- 2,000 random books of 7 pages, each with 24 submissions and withdrawals, against a new model in
+  Python. The index, the losses and the entries listed under joins always matched. Half of the books
+  had losses. In the rest, five earlier versions, built from the history, made half of the submissions,
+  and the index also matched that of the last version before losses (rule 11).
+- About 3,800 runs in which strace made one file call fail, across every command but `release`. None
+  panicked, or exited with 0 and left a wrong index. If a join can't be read, `Rejoined` may come out
+  as `Joined`. If a page's last sync fails, the command exits with 3 though the page has changed.
+- Ctrl-C, a hangup and other signals while a page is being typed, which never saved part of it.
+  Input that pauses for 400 s, input that doesn't block, and closed standard streams.
+- 80 claims at once on 60 pages, a book inside another, the same text on two pages, a stalled reader
+  of `index`, page numbers such as `010`, empty arguments, CR LF, and rare characters.
+- 600 pages submitted last to first, each reaching all later joins, and one entry over 300 pages.
+  No submission that was timed took over 0.2 s.
+
+Separate accounts, network file systems and real power cuts still haven't been tried.
