@@ -59,6 +59,19 @@ test "a page has one holder at a time" with scenarios {
   })
 }
 
+// Returns the warning for claiming a page whose text was submitted by `author`.
+fn replacement_warning(number: Int, author: Str) -> Text {
+  "stitch: page {number} already has a text by {author}, and submitting will replace it for good\n"
+}
+
+test "claiming a page that has a text warns whose it is" with scenarios {
+  with_book(60, () => {
+    save_page(2, "7 | Mar | 1742 | Oakley | Mary Reed\n")
+    expect run_command("claim b 2 --as Bob")
+      == CommandResult { stdout: "Page 2 is yours.\n", stderr: replacement_warning(2, "Ann") }
+  })
+}
+
 test "a claim with no page gets the first free one" with scenarios {
   with_book(3, () => {
     _ = output_of("claim b 2 --as Ann")
