@@ -9,6 +9,7 @@ import server/scenarios {
 import ./carry { Carry, Value }
 import ./join { Join }
 import ./model { Draft }
+import ./page { Page }
 
 // Runs a test's commands on a machine that has a new book in the folder b.
 fn with_book(page_count: Int, scene: fn()) {
@@ -25,9 +26,23 @@ fn output_of(arguments: Str, input: Str = "") -> Text {
   result.stdout
 }
 
+// Returns the warning for claiming a page whose text was submitted by `author`.
+fn replacement_warning(number: Int, author: Str) -> Text {
+  "stitch: page {number} already has a text by {author}, and submitting will replace it for good\n"
+}
+
+// Claims a page, which has to bring a warning exactly if its file has a text.
+fn claim_page(number: Int, name: Str) {
+  saved = json.decode_saved<Page>(read_file("b/pages/{number}.json") else "\{}")
+  expect run_command("claim b {number} --as {name}") == CommandResult {
+    stdout: "Page {number} is yours.\n",
+    stderr: saved.submission.map(text => replacement_warning(number, text.volunteer)) else "",
+  }
+}
+
 // Claims a page for Ann, and submits it.
 fn submit(number: Int, source: Str) -> Text {
-  _ = output_of("claim b {number} --as Ann")
+  claim_page(number, "Ann")
   output_of("submit b {number} --as Ann", input: source)
 }
 
@@ -59,11 +74,6 @@ test "a page has one holder at a time" with scenarios {
   })
 }
 
-// Returns the warning for claiming a page whose text was submitted by `author`.
-fn replacement_warning(number: Int, author: Str) -> Text {
-  "stitch: page {number} already has a text by {author}, and submitting will replace it for good\n"
-}
-
 test "claiming a page that has a text warns whose it is" with scenarios {
   with_book(60, () => {
     save_page(2, "7 | Mar | 1742 | Oakley | Mary Reed\n")
@@ -72,9 +82,44 @@ test "claiming a page that has a text warns whose it is" with scenarios {
   })
 }
 
+type Action = claim_it | claim_next | submit | release | withdraw
+
+test "whatever came before, a claim that succeeds names the author of any text it puts at risk" (
+  steps: List<(Action, Bool)>,
+) with scenarios {
+  set_time_limit(120s)
+  with_book(1, () => {
+    var author: Text? = none
+    for at, (action, is_ann) in steps {
+      name = if is_ann { "Ann" } else { "Bob" }
+      arguments = match action {
+        :claim_it => "claim b 1"
+        :claim_next => "claim b"
+        :submit | :release | :withdraw => "{action.name} b 1"
+      }
+
+      result = run_command("{arguments} --as {name}", input: "||||entry {at}")
+      if result.exit_code != 0 {
+        expect not result.stderr.contains("replace")
+        continue
+      }
+
+      match action {
+        :claim_it | :claim_next => expect result == CommandResult {
+          stdout: "Page 1 is yours.\n",
+          stderr: author.map(last => replacement_warning(1, last)) else "",
+        }
+        :submit => author = copy name
+        :withdraw => author = none
+        :release => {}
+      }
+    }
+  })
+}
+
 test "a claim with no page gets the first free one" with scenarios {
   with_book(3, () => {
-    _ = output_of("claim b 2 --as Ann")
+    claim_page(2, "Ann")
     expect output_of("claim b --as Bob") == "Page 1 is yours.\n"
     expect output_of("claim b --as Bob") == "Page 3 is yours.\n"
     expect run_command("claim b --as Bob") == failure(1, "there's no free page")
@@ -107,7 +152,7 @@ fn too_small(highest: Int) -> CommandResult {
 test "a book that has lost its book.json can't be started again too small" with scenarios {
   with_book(5, () => {
     for number in [1, 3] { _ = submit(number, "||||a") }
-    for number in [4, 5] { _ = output_of("claim b {number} --as Bob") }
+    for number in [4, 5] { claim_page(number, "Bob") }
     _ = output_of("release b 5 --as Bob")
     remove_file("b/book.json")
 
@@ -129,9 +174,7 @@ test "whatever is in the folder, init refuses just the sizes that would hide a p
     for at, state in states {
       number = at + 1
       if state is :submitted | :being_corrected | :withdrawn { save_page(number, "||||a") }
-      if state is :released | :claimed | :being_corrected {
-        _ = output_of("claim b {number} --as Ann")
-      }
+      if state is :released | :claimed | :being_corrected { claim_page(number, "Ann") }
 
       if state is :released { _ = output_of("release b {number} --as Ann") }
       if state is :withdrawn { _ = withdraw(number) }
@@ -196,7 +239,7 @@ test "a page whose saved text can't be read isn't taken for a missing one" with 
     damage = "b/pages/1.json is damaged: expected day | month | year | place | entry"
     expect run_command(each("index b", "status b")) == failure(3, damage)
 
-    _ = output_of("claim b 2 --as Ann")
+    claim_page(2, "Ann")
     expect run_command("submit b 2 --as Ann", input: second_page)
       == failure(3, "the page is saved, but not joined: {damage}")
     expect output_of("show b 2") == second_page
@@ -216,7 +259,7 @@ test "losses fails as index does" with scenarios {
 test "a page whose revision can't be raised is reported as damaged" with scenarios {
   with_book(1, () => {
     _ = submit(1, "blank")
-    _ = output_of("claim b 1 --as Ann")
+    claim_page(1, "Ann")
     saved = read_file("b/pages/1.json") else panic("the page was saved")
     damaged = saved.replace(`"revision":1`, `"revision":9223372036854775807`)
     write_file("b/pages/1.json", damaged)
@@ -229,7 +272,7 @@ test "a page whose revision can't be raised is reported as damaged" with scenari
 test "a page that's being corrected keeps its old text in the index" with scenarios {
   with_book(2, () => {
     _ = submit(1, first_page)
-    _ = output_of("claim b 1 --as Bob")
+    claim_page(1, "Bob")
     expect submit(2, second_page).contains("Joined pages 1 and 2")
     during = output_of("index b")
     expect during.ends_with("3 finished, 0 unfinished. No pages missing.\n")
@@ -268,14 +311,14 @@ test "only the holder can submit or correct a page, but a repeat is harmless" wi
     write_file("one", first_page)
     unclaimed = failure(1, "claim that page before you submit it")
     expect run_command("submit b 1 one --as Ann") == unclaimed
-    _ = output_of("claim b 1 --as Ann")
+    claim_page(1, "Ann")
     expect run_command("submit b 1 one --as Bob") == failure(1, "that page is claimed by Ann")
     expect output_of("submit b 1 one --as Ann") == "Page 1 is saved.\n"
     expect run_command("submit b 1 --as Ann", input: "blank") == unclaimed
     expect run_command("submit b 1 one --as Bob") == unclaimed
     expect output_of("claim b --as Cy") == "Page 2 is yours.\n"
 
-    _ = output_of("claim b 1 --as Bob")
+    claim_page(1, "Bob")
     expect output_of("submit b 1 one --as Ann") == "Page 1 is saved.\n"
     expect output_of("status b").starts_with("Page 1: revision 1 by Ann, claimed by Bob\n")
     expect output_of("show b 1") == first_page
@@ -288,7 +331,7 @@ test "only the holder can submit or correct a page, but a repeat is harmless" wi
 
 test "a transcription with a mistake isn't saved, and the claim is kept" with scenarios {
   with_book(1, () => {
-    _ = output_of("claim b 1 --as Ann")
+    claim_page(1, "Ann")
     expect run_command("submit b 1 --as Ann", input: "||||a\nb")
       == failure(1, "line 2: expected day | month | year | place | entry")
     expect run_command("submit b 1 --as Ann", input: [0xff])
@@ -301,7 +344,7 @@ test "a transcription with a mistake isn't saved, and the claim is kept" with sc
 
 test "a ditto mark that stands for part of a place is refused" with scenarios {
   with_book(1, () => {
-    _ = output_of("claim b 1 --as Ann")
+    claim_page(1, "Ann")
     place = each("Little do", "do Magna", "Little\u{a0}do.", "Little ’’")
     expect run_command("submit b 1 --as Ann", input: "|||Great Oakley|a\n|||{place}|b")
       == failure(1, "line 2: a ditto mark has to be alone in its column")
@@ -396,7 +439,7 @@ test "an entry that begins with # is refused, though a saved one is still a comm
     with scenarios {
   with_book(2, () => {
     save_page(1, "7 | Feb | 1742 | Oakley | Tom Hart\n#8 | Mar | 1742 | Ashby | struck out\n")
-    _ = output_of("claim b 2 --as Bob")
+    claim_page(2, "Bob")
     source = "#faded\n9 | \" | \" | \" | Ann Cole\n#1 | Mar | 1742 | Ashby | Mary Reed\n"
     expect run_command("submit b 2 --as Bob", input: source)
       == failure(1, "line 3: put a space after the # for a comment, or else remove the #")
@@ -558,7 +601,7 @@ test "a part whose arrow meets a loss on its own page isn't listed under a join"
 
 test "a loss elsewhere on the page doesn't excuse an arrow between two entries" with scenarios {
   with_book(1, () => {
-    _ = output_of("claim b 1 --as Bob")
+    claim_page(1, "Bob")
     source = "lost\n7 | Mar | 1742 | Oakley | Mary Reed\n-> | | | | William Smith\n"
     expect run_command("submit b 1 --as Bob", input: source)
       == failure(1, "line 3: only the first entry can begin with ->")
@@ -598,7 +641,7 @@ test "the index finishes a join that's torn or out of date" with scenarios {
 test "a join that can't be saved stays open, and the index is still right" with scenarios {
   with_book(2, () => {
     _ = submit(1, first_page)
-    _ = output_of("claim b 2 --as Ann")
+    claim_page(2, "Ann")
     main_host().edit_disk((edit disk) => disk.denied = ["b/locks/join-1"])
     expect run_command("submit b 2 --as Ann", input: second_page)
       == failure(3, "the page is saved, but not joined: b/locks/join-1: access is denied")
@@ -724,11 +767,11 @@ test "a withdrawn page is missing and free, and no earlier text comes back" with
     readers = ["index b", "losses b", "status b", "show b 2"]
     untouched = readers.map(reader => run_command(reader))
 
-    _ = output_of("claim b 2 --as Bob")
+    claim_page(2, "Bob")
     _ = output_of("submit b 2 --as Bob", input: "||||earlier")
     source = each(second_page, "blank", "lost", "->||||Smith\nlost\n||||Ann")
     _ = submit(2, source)
-    if each(false, true) { _ = output_of("claim b 2 --as Ann") }
+    if each(false, true) { claim_page(2, "Ann") }
 
     expect withdraw(2) == "Page 2 is withdrawn.\n"
     expect readers.map(reader => run_command(reader)) == untouched
@@ -762,9 +805,9 @@ test "only the latest text's volunteer can withdraw it, and a refusal changes no
     with scenarios {
   with_book(5, () => {
     for number in 1..=3 { _ = submit(number, "||||a") }
-    _ = output_of("claim b 2 --as Bob")
+    claim_page(2, "Bob")
     _ = output_of("submit b 2 --as Bob", input: "||||b")
-    for number in [3, 4] { _ = output_of("claim b {number} --as Cy") }
+    for number in [3, 4] { claim_page(number, "Cy") }
     before = saved_files()
 
     for (number, name, author) in [
@@ -792,7 +835,7 @@ test "only the latest text's volunteer can withdraw it, and a refusal changes no
 test "a page isn't withdrawn from under someone who's correcting it" with scenarios {
   with_book(3, () => {
     for number in 1..=3 { _ = submit(number, "||||a") }
-    _ = output_of("claim b 2 --as Bob")
+    claim_page(2, "Bob")
     before = saved_files()
     expect run_command("withdraw b 2 --as Ann") == failure(1, "that page is claimed by Bob")
     expect saved_files() == before
@@ -948,6 +991,25 @@ test "a claim with no page doesn't get one that was finished as it looked" with 
   })
 }
 
+test "a claim warns of a text that was submitted as it looked" with scenarios {
+  set_time_limit(120s)
+  with_book(1, () => {
+    claim_page(1, "Ann")
+    operation = each(1..=60)
+    (result, rival) = sim.pause_at_file_operation(
+      operation,
+      1s,
+      () => run_command("claim b 1 --as Bob"),
+      _ => output_of("submit b 1 --as Ann", input: "blank"),
+    )
+
+    if operation == 60 { expect rival is none }  // So no operation was left out.
+    expect result == failure(1, "that page is claimed by Ann")
+      or result
+        == CommandResult { stdout: "Page 1 is yours.\n", stderr: replacement_warning(1, "Ann") }
+  })
+}
+
 test "of two starts at once with different sizes, one is refused" with scenarios {
   scenarios.run(main, autostart: false, () => {
     check_concurrent("init b --pages 2", "init b --pages 3", reads: ["status b"])
@@ -965,7 +1027,7 @@ fn with_busy_book(scene: fn()) {
       (2, "Ann", "->||||son of ->"),
       (3, "Bob", "->||||William"),
     ] {
-      _ = output_of("claim b {number} --as {name}")
+      claim_page(number, name)
       write_file("page{number}", source)
     }
 
@@ -1060,7 +1122,7 @@ fn with_book_for_reader(scene: fn()) {
     write_file("new", "||||new")
     write_file("torn", "lost")
     for number in 1..=4 { _ = submit(number, "||||old") }
-    for number in [1, 3] { _ = output_of("claim b {number} --as Ann") }
+    for number in [1, 3] { claim_page(number, "Ann") }
     scene()
   })
 }
@@ -1251,7 +1313,7 @@ test "wherever a correction is killed, the next submission finishes its joins" w
     for at, place in ["Okeley", "do", "do", "do"] { _ = submit(at + 1, "|||{place}|x") }
     write_file("page1", "|||Oakley|x")
     write_file("page5", "|||do|x")
-    for number in [1, 5] { _ = output_of("claim b {number} --as Ann") }
+    for number in [1, 5] { claim_page(number, "Ann") }
 
     operation = each(1..=200)
     (_, killed) = sim.pause_at_file_operation(
@@ -1359,7 +1421,7 @@ fn with_wrong_page(scene: fn()) {
   with_book(5, () => {
     for at, place in ["Ashby", "do", "do", "do"] { _ = submit(at + 2, "|||{place}|x") }
     write_file("page", "|Mar||do|y")
-    for (number, name) in [(1, "Bob"), (3, "Cy")] { _ = output_of("claim b {number} --as {name}") }
+    for (number, name) in [(1, "Bob"), (3, "Cy")] { claim_page(number, name) }
     scene()
   })
 }
@@ -1421,7 +1483,7 @@ test "whatever fails during a withdrawal, the page's next submission is a first 
     result = simulate(() => run_command(withdrawal))
 
     // A power cut may still undo a withdrawal that failed. A claim syncs the page as it stands.
-    _ = output_of("claim b 2 --as Ann")
+    claim_page(2, "Ann")
     if run_command("show b 2").exit_code == 0 {
       expect result.exit_code != 0
       _ = output_of(withdrawal)
