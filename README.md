@@ -57,8 +57,13 @@ stitch index oakley
 | `status BOOK` | Lists who has which page, and any open joins |
 
 To correct a page, claim it again, edit what `show` prints, and submit that. Its joins are made
-again, and so is each later one that the change reaches. If a command is killed, run it again.
-A killed `claim` with no page may already have got one, so look at `status` first.
+again, and so is each later one that the change reaches.
+
+Claiming a page that has a text, even your own, warns on standard error that submitting will replace
+it for good, and names whoever submitted it. If you meant another page, `release` this one.
+
+If a command is killed, run it again. A killed `claim` with no page may already have got one, so
+look at `status` first.
 
 `index` finishes any joins that were left open, or that an earlier version got wrong, so a book
 that's already started needs nothing submitted again.
@@ -227,6 +232,7 @@ Only tested:
 - That after a withdrawal the index is what it would be if the page had never been submitted, that
   the right joins are reported, and that the page's next submission is a first one, even after a
   crash.
+- That a claim warns exactly when the page has a text, and names whoever submitted it.
 - That the saved joins get up to date, and that a submission reports the right ones after a crash.
 - That a finished or partly lost entry doesn't change as the other pages come.
 - That a book with an earlier version's joins gives the same answers as a new one, and that a

@@ -95,9 +95,17 @@ fn adopt_permissions(folder: io.Folder) {
   _ = ProcessControl.umask(~file_details.metadata_of(folder).mode & 0o077)
 }
 
-pub fn Book.hold(self, number: PageNumber, name: Name) {
+// Returns who submitted the page's text, if it has one. That's read under the claim's own lock, so
+// it's the text that a submission would replace.
+pub fn Book.hold(self, number: PageNumber, name: Name) -> Name? {
   _shared = @lock("book", shared: true)
-  @change_page(number, (edit page) => page.hold(name))
+  var author: Name? = none
+  @change_page(number, (edit page) => {
+    page.hold(name)
+    author = page.submission?.volunteer
+  })
+
+  author
 }
 
 // Claims the first page that nobody holds or has submitted, and returns its number.

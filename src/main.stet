@@ -47,7 +47,10 @@ fn run(command: Command) -> Text {
     }
     :claim_page(folder, wanted, volunteer) => {
       opened = book.open(folder.path())
-      if wanted is some(number) { opened.hold(number, volunteer.name) }
+      if wanted is some(number) and opened.hold(number, volunteer.name) is some(author) {
+        io.print_error(replacement_text(number, author))
+      }
+
       "Page {wanted else opened.hold_next(volunteer.name)} is yours.\n"
     }
     :release(folder, number, release) => {
@@ -85,6 +88,10 @@ data NotText {}
 // Reads standard input if there's no file.
 fn read_source(file: cli.File?) -> Text {
   io.reader_or_stdin(file?.path()).read_all().into_text() else fail NotText {}
+}
+
+fn replacement_text(number: PageNumber, author: Name) -> Text {
+  "stitch: page {number} already has a text by {author}, and submitting will replace it for good"
 }
 
 fn problem_text(problem: book.Problem) -> Text {

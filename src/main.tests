@@ -1102,13 +1102,22 @@ test "a reader sees the book before a correction or after it" with scenarios {
   })
 }
 
+// Runs a command that has to succeed, with no message but a claim's warning.
+fn make_change(arguments: Str) {
+  if arguments.words().list() is ["claim", _, page, _, name] and page.to_int() is some(number) {
+    claim_page(number, name)
+  } else {
+    _ = output_of(arguments)
+  }
+}
+
 // Returns what `reader` prints before the changes and after each.
 fn views_of(reader: Str, changes: [Text]) -> List<Text> {
   var views = List<Text>()
   with_book_for_reader(() => {
     views.push(output_of(reader))
     for change in changes {
-      _ = output_of(change)
+      make_change(change)
       views.push(output_of(reader))
     }
   })
@@ -1146,7 +1155,7 @@ test "a reader sees the book at one instant" with scenarios {
       operation,
       1s,
       () => output_of(case.reader),
-      _ => for change in changes { _ = output_of(change) },
+      _ => for change in changes { make_change(change) },
     )
 
     if operation == 100 { expect changed is none }  // So no operation was left out.

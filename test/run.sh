@@ -34,6 +34,8 @@ echo '3 | Jun | 1760 | Ashby | Tom Hill' | expect_exit 0 "$PROGRAM" submit book 
 "$PROGRAM" show book 2 > lines.txt
 expect_exit 0 "$PROGRAM" claim book 3 --as Ann
 expect_exit 0 "$PROGRAM" submit book 3 lines.txt --as Ann
+expect_exit 0 "$PROGRAM" claim book 2 --as Ann
+expect_text err 'already has a text by Ann'
 expect_exit 0 "$PROGRAM" withdraw book 2 --as Ann
 expect_exit 0 "$PROGRAM" index book
 expect_text out '3 | 3 Jun 1760 | Ashby | Tom Hill'
