@@ -385,15 +385,15 @@ test "the ditto marks that a word processor makes are filled in, on saved pages 
   })
 }
 
-// Writes a join that carries these values, as the version with the second rules left it.
-fn save_second_rules_join(left: Int, values: [Str; 4]) {
+// Writes a join that carries these values, as a version with those rules left it.
+fn save_older_join(left: Int, values: [Str; 4], rules: Int) {
   var carried = Carry.fresh(1)
   for column, text in values { carried.above[column] = :known(text) }
   write_file("b/joins/{left}.json", json.encode(Join {
     left_revision: 1,
     right_revision: 1,
     carried,
-    rules: 2,
+    rules,
   }))
 }
 
@@ -403,7 +403,7 @@ test "two dates that a saved join ran together at a dash go no further" with sce
       save_page(at + 1, source)
     }
 
-    save_second_rules_join(2, ["-10", "Mar", "174-1743", "Oakley"])
+    save_older_join(2, ["-10", "Mar", "174-1743", "Oakley"], rules: 2)
     expect submit(4, "do|do|do|do|Hugh").ends_with("3 and 4, carrying 10 Mar 1743 | Oakley\n")
     expect output_of("index b").starts_with("1-2 | - Mar 174- | Oakley | John Smith\n")
   })
@@ -415,7 +415,7 @@ test "a place that a saved join doubled goes no further" with scenarios {
       save_page(at + 1, source)
     }
 
-    save_second_rules_join(2, ["9", "Mar", "1742", "Nether Stowey Stowey"])
+    save_older_join(2, ["9", "Mar", "1742", "Nether Stowey Stowey"], rules: 2)
     expect submit(4, "do|do|do|do|Hugh").ends_with("3 and 4, carrying 9 Mar 1742 | Nether Stowey\n")
     expect output_of("index b").starts_with("1-2 | 9 Mar 1742 | Nether Stowey | John Smith\n")
   })
@@ -427,8 +427,62 @@ test "a ditto mark that a saved join took for a value goes no further" with scen
       save_page(at + 1, source)
     }
 
-    save_second_rules_join(1, ["7", "Mar", "1742", "Oakley"])
-    save_second_rules_join(2, ["8", "’’", ",,", "ditto."])
+    save_older_join(1, ["7", "Mar", "1742", "Oakley"], rules: 2)
+    save_older_join(2, ["8", "’’", ",,", "ditto."], rules: 2)
+    expect output_of("status b").contains("Join 2-3: open")
+    expect submit(4, "do|do|do|do|Hugh")
+      == "Page 4 is saved.\nJoined pages 3 and 4, carrying 9 Mar 1742 | Oakley\n"
+  })
+}
+
+test "two files that each begin with a byte-order mark can be joined" with scenarios {
+  with_book(1, () => {
+    source = "\u{feff}7 | Mar | 1742 | Oakley | Mary\n\u{feff}\" | \" | \" | \" | John\n"
+    _ = submit(1, source)
+    expect output_of("index b")
+      .starts_with("1 | 7 Mar 1742 | Oakley | Mary\n1 | 7 Mar 1742 | Oakley | John\n\n")
+    expect output_of("show b 1") == source
+  })
+}
+
+test "invisible characters hide no ditto mark, arrow or comment on a saved page" with scenarios {
+  with_book(4, () => {
+    save_page(1, """
+      \u{feff}7 | Mar | 1742 | Oakley | Mary Reed
+      \u{feff}" | " | " | " | John Reed
+      \u{feff}# day|month|year|place|entry
+      9 | \u{200b}"\u{200c} | \u{2060} do \u{200d} | " | Tom, son of Wil=\u{ad} ->\u{200b}
+      """)
+    save_page(2, """
+      # checked
+      \u{feff}-> | \u{200b} | | | liam Smith
+      10 | " | " | Oak\u{ad}ley | Ann Cole
+      """)
+    save_page(4, "2 | Apr | \u{ad}\" | Ashby | Eve Hale\n")
+    expect output_of("index b") == """
+      1 | 7 Mar 1742 | Oakley | Mary Reed
+      1 | 7 Mar 1742 | Oakley | John Reed
+      1-2 | 9 Mar 1742 | Oakley | Tom, son of William Smith
+      2 | 10 Mar 1742 | Oak\u{ad}ley | Ann Cole
+
+      Unfinished:
+      4 | 2 Apr ? | Ashby | Eve Hale | awaits page 3
+
+      4 finished, 1 unfinished. Pages missing: 3.
+
+      """
+  })
+}
+
+test "a ditto mark that a saved join missed for an invisible character goes no further"
+    with scenarios {
+  with_book(4, () => {
+    for at, source in ["7|Mar|1742|Oakley|Mary", "8|do\u{200b}|do|do|John", "9|do|do|do|Ann"] {
+      save_page(at + 1, source)
+    }
+
+    save_older_join(1, ["7", "Mar", "1742", "Oakley"], rules: 3)
+    save_older_join(2, ["8", "do\u{200b}", "1742", "Oakley"], rules: 3)
     expect output_of("status b").contains("Join 2-3: open")
     expect submit(4, "do|do|do|do|Hugh")
       == "Page 4 is saved.\nJoined pages 3 and 4, carrying 9 Mar 1742 | Oakley\n"
