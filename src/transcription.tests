@@ -152,6 +152,139 @@ test "a comment with four bars needs a space after its #, unless its page is alr
   }
 }
 
+table Invisible    | text: Str {
+  zero_width_space | "\u{200b}"
+  byte_order_mark  | "\u{feff}"
+  non_joiner       | "\u{200c}"
+  joiner           | "\u{200d}"
+  word_joiner      | "\u{2060}"
+  soft_hyphen      | "\u{ad}"
+}
+
+// Each ~ is a place where spaces are ignored.
+table Shape | text: Str {
+  whole     | "~7~|~Mar~|~1742~|~Oakley~|~Mary~"
+  dittos    | "~\"~|~do~|~|~’’~|~John~"
+  start     | "~|~|~|~Vila do~|~Wil=~->~"
+  ending    | "~->~\"~|~|~|~|~liam~"
+  middle    | "~->~|~|~|~|~->~"
+  textless  | "~8~|~|~|~|~"
+  partial   | "~|~|~|~Little do~|~Tom~"
+  comment   | "~# day|month|year|place|entry~"
+  numbered  | "~#1|Mar|1742|Ashby|Eve~"
+  loss      | "~lost~"
+  blank     | "~blank~"
+  empty     | "~"
+}
+
+type Outcome = items(List<Item>) | refused(Invalid)
+
+fn outcome(source: Str, is_saved: Bool = false) -> Outcome {
+  items = parse(source, is_saved) catch e { return :refused(e) }
+  :items(items)
+}
+
+test "invisible characters make no difference to a new page wherever spaces make none" (
+  shapes: [Shape; 3],
+  paddings: [List<(Padding, Invisible?)>; 7],
+) {
+  for count in 1..=shapes.size {
+    pieces = shapes[..count].map(shape => shape.text).join("\n").split('~').list()
+    var source = ""
+    for at, piece in pieces {
+      source += piece
+      if at == pieces.size - 1 { break }
+      for (space, invisible) in paddings[at % paddings.size] {
+        source += "{space.text}{invisible?.text else ""}"
+      }
+    }
+
+    expect outcome(source) == outcome(pieces.join(""))
+    if outcome(source) is :items(items) { expect parse(source, is_saved: true) == items }
+  }
+}
+
+test "no invisible character, anywhere in a column, makes a ditto mark a value on a new page" {
+  (mark, invisible) = (each(listed_marks()), each(Invisible.all).text)
+  for cell in ["{mark}", "Little {mark}", "{mark} Magna"] {
+    for at in 0..=cell.size {
+      if not cell.is_boundary(at) { continue }
+      for column in 0..column_count {
+        var cells = List<Text>.filled(column_count, "")
+        cells[column] = "{cell[..at]}{invisible}{cell[at..]}"
+        source = "{cells.join("|")}|a"
+        if cell == mark and (at == 0 or at == cell.size) {
+          expect parse_lines(source)[0].cells[column] == :ditto
+        } else {
+          expect refused_line(source) == 1
+        }
+      }
+    }
+  }
+}
+
+test "an invisible character is kept in the middle of a column, and so is any other at its end" {
+  invisible = each(Invisible.all).text
+  other = each("\u{34f}", "\u{180e}", "\u{2061}", "\u{2063}", "\u{3164}", "\u{fe0f}")
+  text = each(
+    "Oak{invisible}ley",
+    "Vila {invisible}do{invisible} Conde",
+    "{other}do",
+    "-{invisible}>",
+    "->{other}",
+  )
+
+  expect parse_lines("|||{text}|a {text}")
+    == [Line { cells: [:empty, :empty, :empty, :written(text)], text: "a {text}" }]
+}
+
+// Earlier versions read an invisible character as they read a letter, such as this one.
+const stand_in = "Ж"
+
+test "whatever page an earlier version saved still reads, and loses only comments" {
+  (first, second) = (each(Shape.all), each(Shape.all))
+  paddings: List<(Str, Str, Str)> = [
+    ("", "", ""),
+    (stand_in, "", ""),
+    ("", stand_in, ""),
+    ("", "", stand_in),
+    (stand_in, stand_in, stand_in),
+  ]
+
+  for a in paddings {
+    for b in paddings {
+      earlier = "{padded(first, a)}\n{padded(second, b)}"
+      :items(before) = outcome(earlier, is_saved: true) else continue
+      now = parse(earlier.replace(stand_in, "\u{200b}"), is_saved: true)
+      comments = earlier.count("{stand_in}# ")
+      expect now.size == if comments == before.size { before.size } else { before.size - comments }
+    }
+  }
+}
+
+// Pads the start of the line, the places inside it, and its end.
+fn padded(shape: Shape, padding: (Str, Str, Str)) -> Text {
+  inside = shape.text.trim_prefix("~").trim_suffix("~")
+  "{padding.0}{inside.replace("~", padding.1)}{padding.2}"
+}
+
+test "a saved line that ignoring them would refuse reads as before, but the other lines don't" {
+  line = each(
+    "~do | Mar | 1742 | Oakley | Mary, wife of ->~",
+    "~-> | do~ | | | Smith",
+    "8 | ~do | 1742 | Oakley | ~",
+    "~#1 | do~ | 1742 | Ashby | Eve",
+  )
+
+  invisible = each(Invisible.all).text
+  lines = parse_lines("||||a\n{line}\n~do||||b".replace("~", invisible), is_saved: true)
+  fields = line.replace("~", invisible).split('|').map(field => copy field.trim())
+  expect lines[1].cells[..]
+    == fields[..4].map(text => if text == "" { Cell.empty } else { :written(text) })
+  expect (lines[1].text, lines[1].continues, lines[1].runs_on) == (fields[4], false, false)
+  expect lines[2].cells[0] == :ditto
+}
+
 test "a mistake is reported with its line" {
   expect parse(each("", "\n", "# Later")) fails Invalid { line_number: 1, mistake: :no_entries }
   expect parse("blank\n||||a") fails Invalid { line_number: 1, mistake: :not_blank }
