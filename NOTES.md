@@ -20,9 +20,12 @@
 8. A mark on README.md's list, alone in its column, is never taken as a value.
 9. `init` never starts a book that's too small for a page already submitted there.
 10. Nothing crosses a loss: no ditto mark is filled in, and no entry is joined, across one.
-11. A book with no `lost` line gives every answer as it did before losses could be marked.
+11. A book with no `lost` line gives every answer as it did before losses could be marked, except
+    by README.md's rules on a claim's warning and invisible characters.
 12. After a withdrawal, the index is what it would be if that page had never been submitted.
 13. A withdrawal that's refused changes nothing.
+14. None of the six invisible characters makes a ditto mark a value on a new page.
+15. A page that an earlier version saved never becomes damaged.
 
 ## Other rules
 - The parts of an entry are joined only if both are marked. A marked part with no partner is kept
@@ -42,6 +45,10 @@
   is a word, as in `Vila do Conde`, even if the page breaks beside it.
 - On a page that's already saved, a line such as `#1 | Mar | 1742 | Ashby | Mary` is a comment. In a
   new one, an indent before the `#` makes no difference, and any kind of space will do after it.
+- A saved line keeps all its invisible characters, and reads as it used to, if without them it would
+  have an arrow out of place, no text, or a `#` that may hide an entry, or leave its page no entries.
+- Invisible characters in the middle of a column are kept, but don't count when its words are
+  searched for a mark. They don't count as the space after a `#`.
 - Ditto marks and split entries pass over a blank page. Empty input is refused, and isn't a blank page.
 - While a split entry's first part is missing, all four columns await that page, as do ditto marks
   under them.

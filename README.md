@@ -111,6 +111,9 @@ page hasn't been submitted, and `index` finishes any joins that it left open.
   may end with `->`, and the one directly after may begin with `->`.
 - Lines that begin with `#` are comments. One with four or more `|` needs a space directly after the
   `#`, or the page is refused, since `#1 | Mar | 1742 | Ashby | Mary` may be meant as an entry.
+- Six invisible characters are ignored wherever spaces are: U+FEFF, U+200B, U+200C, U+200D, U+2060
+  and U+00AD, at either end of a line or a column, and beside an arrow. **No others are ignored.**
+  Elsewhere they're kept, so a ditto mark with one inside it is refused.
 
 ## The date and place of a split entry
 Clerks often write the date again at the head of a page. For day, month and year, each by itself,
@@ -200,9 +203,9 @@ Proved, of the rest:
 - Parsing gives as many lines as there are rows that aren't comments or empty, unless the page is
   `blank`, and just the rows that say `lost` are losses. Picking out those rows, and refusing a
   comment that may be an entry or an arrow that's out of place, are only tested.
-- A cell that's recognized as a ditto mark is never kept as a value. Recognizing the marks on the
-  list above is only tested, and **a mark with an invisible character beside it is missed**
-  (REVIEWS.md).
+- A cell that's recognized as a ditto mark is never kept as a value. On a new page, nor is one that
+  would be recognized without its invisible characters. Recognizing the marks and the invisible
+  characters on the lists above is only tested.
 - A submission changes a page only if you hold it, and succeeds only if the page then has your text.
   While you hold a page, nobody else can claim it, and only `--force` lets them release it.
 - You can withdraw a page exactly when its text is recorded under your name and nobody else holds
@@ -221,6 +224,7 @@ checked on every call.
 
 Only tested:
 - What each typed line parses to. Generated pages have to read back as they were typed.
+- That a page that an earlier version saved still reads.
 - The rest of what's printed: an entry's pages, date and place, its reasons, the pages that are
   missing or have losses, the lines of `losses`, and the joins that a submission reports. Generated
   books are compared with a model.

@@ -8,7 +8,7 @@ import ./transcription { Item }
 pub data FinishedPage { number: PageNumber, revision: Int, items: List<Item> }
 
 // Raise this whenever the same pages would carry something else, so older joins aren't trusted.
-const current_rules = 3
+const current_rules = 4
 
 pub data Join { left_revision: Int, right_revision: Int, carried: Carry, rules: Int = 1 }
 pub Join is Json { is_saved = true }

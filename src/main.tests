@@ -474,6 +474,14 @@ test "invisible characters hide no ditto mark, arrow or comment on a saved page"
   })
 }
 
+test "an invisible character inside a ditto mark is refused" with scenarios {
+  with_book(1, () => {
+    claim_page(1, "Ann")
+    expect run_command("submit b 1 --as Ann", input: "|||Oakley|a\n|||dit\u{ad}to|b")
+      == failure(1, "line 2: there's an invisible character inside a ditto mark")
+  })
+}
+
 test "a ditto mark that a saved join missed for an invisible character goes no further"
     with scenarios {
   with_book(4, () => {

@@ -5,6 +5,7 @@
 //     lost
 //     9  | "   | "    | "      | John, son of ->
 import unicode
+import ./spacing
 
 // Marks an entry that comes from the previous page or a loss, or goes on to the next.
 const arrow = "->"
@@ -59,6 +60,7 @@ pub table Mistake | message: Str {
   column_count    | "expected day | month | year | place | entry"
   no_text         | "the entry's text is missing"
   partial_ditto   | "a ditto mark has to be alone in its column"
+  hidden_ditto    | "there's an invisible character inside a ditto mark"
   late_arrow      | "only the first entry can begin with ->"
   early_arrow     | "only the last entry can end with ->"
   hidden_entry    | "put a space after the # for a comment, or else remove the #"
@@ -67,8 +69,8 @@ pub table Mistake | message: Str {
 
 pub data Invalid { line_number: Int, mistake: Mistake }
 
-// A page that `is_saved` isn't searched for partial ditto marks or hidden entries, since earlier
-// versions took those.
+// A page that `is_saved` isn't searched for partial or hidden ditto marks or hidden entries, since
+// earlier versions took those.
 pub fn parse(source: Str, is_saved: Bool = false) -> List<Item> {
   // Only a blank page has fewer lines than were typed.
   claim if succeeds {
@@ -91,6 +93,17 @@ pub fn parse(source: Str, is_saved: Bool = false) -> List<Item> {
     }
   }
 
+  // On a new page, nor is one that has invisible characters beside it or inside it.
+  claim if succeeds and not is_saved {
+    every item in result {
+      if item is :line(line) {
+        every cell in line.cells {
+          not (cell is :written(text) and is_ditto_mark(spacing.visible(text)))
+        }
+      }
+    }
+  }
+
   rows = content_rows(source, is_saved)
   if rows.is_empty() { fail Invalid { line_number: 1, mistake: :no_entries } }
   if rows.size == 1 and rows[0].text == blank_page { return [] }
@@ -104,8 +117,12 @@ pub fn parse(source: Str, is_saved: Bool = false) -> List<Item> {
 
     may_continue = at == 0 or rows[at - 1].text == loss_mark
     may_run_on = at == rows.size - 1 or rows[at + 1].text == loss_mark
-    line = parse_line(row.text, may_continue, may_run_on) catch mistake {
+    line = row.parse(may_continue, may_run_on, is_saved) catch mistake {
       fail Invalid { line_number: row.number, mistake }
+    }
+
+    if not is_saved and line.has_hidden_ditto() {
+      fail Invalid { line_number: row.number, mistake: :hidden_ditto }
     }
 
     if not is_saved and line.has_partial_ditto() {
@@ -118,26 +135,32 @@ pub fn parse(source: Str, is_saved: Bool = false) -> List<Item> {
   items
 }
 
-data Row { number: Int, text: Text }
+// `with_invisibles` has lost only the spaces at its ends, as it did in earlier versions.
+data Row { number: Int, text: Text, with_invisibles: Text }
 
 // Returns the lines that aren't empty or comments, with their tabs turned to spaces.
 fn content_rows(source: Str, is_saved: Bool) -> List<Row> {
-  var rows = List<Row>()
+  var rows = List<Row>(), former_entries = List<Row>()
   for at, raw in source.trim_prefix("\u{feff}").lines() {
     spaced = raw.replace("\t", " ")
     if spaced.chars.any(c => c.is_unsafe_to_print()) {
       fail Invalid { line_number: at + 1, mistake: :unsafe_to_print }
     }
 
-    text = unicode.trim(spaced)
-    if not is_saved and may_hide_entry(text) {
-      fail Invalid { line_number: at + 1, mistake: :hidden_entry }
+    row = Row { number: at + 1, text: spacing.trim(spaced), with_invisibles: unicode.trim(spaced) }
+    if not is_saved and may_hide_entry(row.text) {
+      fail Invalid { line_number: row.number, mistake: :hidden_entry }
     }
 
-    if not text.is_empty() and not text.starts_with("#") { rows.push(Row { number: at + 1, text }) }
+    if not row.text.starts_with("#") {
+      if not row.text.is_empty() { rows.push(row) }
+    } else if is_saved and not row.with_invisibles.starts_with("#") {
+      // Earlier versions took this for an entry. It stays one where a comment would be refused.
+      if may_hide_entry(row.text) { rows.push(row) } else { former_entries.push(row) }
+    }
   }
 
-  rows
+  if rows.is_empty() { former_entries } else { rows }
 }
 
 // Returns whether a row that would be a comment could be an entry whose day is written as "#1".
@@ -146,15 +169,23 @@ fn may_hide_entry(row: Str) -> Bool {
   rest.count("|") >= column_count and rest.chars.first() is some(next) and not next.is_space()
 }
 
-fn parse_line(row: Str, may_continue: Bool, may_run_on: Bool) -> Line {
+// A saved row that's no entry without its invisible characters keeps them, as it used to.
+fn Row.parse(self, may_continue: Bool, may_run_on: Bool, is_saved: Bool) -> Line {
+  parse_line(@text, may_continue, may_run_on, spacing.trim) catch mistake {
+    if not is_saved { fail mistake }
+    parse_line(@with_invisibles, may_continue, may_run_on, unicode.trim)
+  }
+}
+
+fn parse_line(row: Str, may_continue: Bool, may_run_on: Bool, trim: fn(Str) -> Str) -> Line {
+  if row.starts_with("#") { fail Mistake.hidden_entry }
   if row == blank_page { fail Mistake.not_blank }
   (continues, runs_on) = (row.starts_with(arrow), row.ends_with(arrow))
   if continues and not may_continue { fail Mistake.late_arrow }
   if runs_on and not may_run_on { fail Mistake.early_arrow }
 
-  fields = row.trim_prefix(arrow).trim_suffix(arrow).split('|').list()
-  [day, month, year, place, rest] = fields else fail Mistake.column_count
-  text = unicode.trim(rest)
+  fields = row.trim_prefix(arrow).trim_suffix(arrow).split('|').map(field => trim(field))
+  [day, month, year, place, text] = fields else fail Mistake.column_count
 
   // A page may break just after an entry's date, or just before its place.
   if text.is_empty() and not continues and not runs_on { fail Mistake.no_text }
@@ -163,10 +194,14 @@ fn parse_line(row: Str, may_continue: Bool, may_run_on: Bool) -> Line {
   Line { cells, text, continues, runs_on }
 }
 
-fn parse_cell(field: Str) -> Cell {
-  text = unicode.trim(field)
+fn parse_cell(text: Str) -> Cell {
   if text.is_empty() { return :empty }
   if is_ditto_mark(text) { :ditto } else { :written(text) }
+}
+
+// An invisible character is kept in the middle of a column, where it would make a mark a value.
+fn Line.has_hidden_ditto(self) -> Bool {
+  @cells.any(cell => cell is :written(text) and is_ditto_mark(spacing.visible(text)))
 }
 
 // Returns whether a ditto mark stands beside other words in a column. A bare "do" is also a word in
@@ -175,7 +210,8 @@ fn Line.has_partial_ditto(self) -> Bool {
   for column, cell in @cells {
     :written(text) = cell else continue
     is_place = column == Int(Column.place)
-    words = unicode.words(text)
+    seen = spacing.visible(text)
+    words = unicode.words(seen)
     for at, word in words {
       is_in_middle =
         (at > 0 or (is_place and @continues)) and (at < words.size - 1 or (is_place and @runs_on))

@@ -161,6 +161,20 @@ table Invisible    | text: Str {
   soft_hyphen      | "\u{ad}"
 }
 
+test "the README lists the invisible characters that are ignored" {
+  var ignored = List<Text>()
+  for code in 0..=0x10ffff {
+    c = Char.of(u32(code)) else continue
+    if not c.is_space() and spacing.trim("{c}").is_empty() {
+      ignored.push("U+{code.hex(4).upper_ascii()}")
+    }
+  }
+
+  listed =
+    readme.words().filter(word => word.starts_with("U+")).map(word => copy word.trim_suffix(","))
+  expect ignored.size == Invisible.all.size and ignored == listed.sorted()
+}
+
 // Each ~ is a place where spaces are ignored.
 table Shape | text: Str {
   whole     | "~7~|~Mar~|~1742~|~Oakley~|~Mary~"
