@@ -512,6 +512,46 @@ test "an entry that begins with # is refused, though a saved one is still a comm
   })
 }
 
+test "a mistyped arrow is refused, and the claim is kept" with scenarios {
+  with_book(3, () => {
+    save_page(1, "7 | Mar | 1742 | Oakley | Mary Reed\n9 | \" | \" | \" | Tom Cole = ->\n")
+    claim_page(2, "Bob")
+    before = saved_files()
+    (source, line_number) = each(
+      ("-> | | | | Ann Hale\n10 | \" | \" | \" | John, son of Wil= →\n", 2),
+      ("→ | | | | liam\n", 1),
+      ("| | | | -> Ann Hale\n", 1),
+    )
+
+    expect run_command("submit b 2 --as Bob", input: source) == failure(
+      1,
+      "line {line_number}: for an arrow, type -> at the very start or end of the line",
+    )
+    expect saved_files() == before
+  })
+}
+
+test "saved pages keep their mistyped arrows, and the lines that would now be refused"
+    with scenarios {
+  with_book(2, () => {
+    save_page(1, """
+      7 | Mar | 1742 | Oakley | Mary, wife of ->\u{200b}
+      8 | Mar | 1742 | Oakley | \u{200b}
+      9 | Mar | 1742 | Oakley | Wil= →
+      """)
+    save_page(2, "→ | | | | liam\n")
+    expect output_of("index b") == """
+      1 | 7 Mar 1742 | Oakley | Mary, wife of ->\u{200b}
+      1 | 8 Mar 1742 | Oakley | \u{200b}
+      1 | 9 Mar 1742 | Oakley | Wil= →
+      2 | → |  | liam
+
+      4 finished, 0 unfinished. No pages missing.
+
+      """
+  })
+}
+
 test "whoever finishes second makes the join" with scenarios {
   with_book(2, () => {
     sources = [first_page, second_page]
