@@ -343,6 +343,39 @@ test "a page is refused just when an arrow points at another entry on it" {
   }
 }
 
+table Arrow | text: Str {
+  absent    | ""
+  typed     | "->"
+  drawn     | "→"
+  other     | "⇒"
+}
+
+test "a new page takes an arrow only as -> at an end of its line, or in the middle of its text" {
+  (start, lead, end) = (each(Arrow.all), each(Arrow.all), each(Arrow.all))
+  (pad, day) = (each("", " ", "\u{a0}\u{200b}"), each("", "7"))
+  words = each("", "liam", "Ashby → Oakley", "a -> b")
+  row = ["", start.text, "{day}||||", lead.text, words, end.text, ""].join(pad)
+  source = "# checked →\n{row}"
+
+  // With no words and no other arrow, one that leads the text also ends the line.
+  is_last = words.is_empty() and end is :absent
+  has_no_text = is_last and lead is :absent and start is not :typed
+  if start is :drawn or lead is :drawn or end is :drawn or (lead is :typed and not is_last) {
+    expect refused_line(source) == 2
+    expect outcome(source) is :refused(e) and e.mistake.message.contains("type ->")
+  } else if has_no_text {
+    expect parse(source) fails Invalid { line_number: 2, mistake: :no_text }
+  } else {
+    expect parse(source) == parse(source, is_saved: true)
+  }
+
+  if not has_no_text {
+    [line] = parse_lines(source, is_saved: true) else panic("expected one line")
+    expect line.continues == (start is :typed)
+    expect line.runs_on == (end is :typed or (is_last and lead is :typed))
+  }
+}
+
 test "no ditto mark is taken for the first or last word of a value" {
   (mark, space) = (each(ditto_marks), each(" ", "\t", "\u{a0}", "\u{2009}", "\u{3000}"))
   var cells = List<Text>.filled(column_count, "")
