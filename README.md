@@ -105,6 +105,9 @@ page hasn't been submitted, and `index` finishes any joins that it left open.
   Nothing else counts, so `id.`, `'42`, `St James’` and `Little"` are values.
 - End the last line with `->` if its entry runs on, and begin the first with `->` if its entry began
   earlier. A word that's broken there ends with `=`.
+- A page is refused if an entry's line begins or ends with `→`, or its text begins with `→` or `->`.
+  **No other look-alike is caught,** such as `⇒` or `–>`. An arrow in the middle of the text is just
+  text, and a page that's already saved keeps all of these.
 - A page with no entries is the one word `blank`.
 - A line that's the one word `lost` marks something that's torn out or can't be read. It may be the
   whole page, or stand anywhere among its entries, any number of times. The entry directly before it
@@ -202,7 +205,7 @@ Proved, of the rest:
   missing, is for other revisions, or carries anything else.
 - Parsing gives as many lines as there are rows that aren't comments or empty, unless the page is
   `blank`, and just the rows that say `lost` are losses. Picking out those rows, and refusing a
-  comment that may be an entry or an arrow that's out of place, are only tested.
+  comment that may be an entry or an arrow that's mistyped or out of place, are only tested.
 - A cell that's recognized as a ditto mark is never kept as a value. On a new page, nor is one that
   would be recognized without its invisible characters. Recognizing the marks and the invisible
   characters on the lists above is only tested.

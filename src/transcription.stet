@@ -10,6 +10,9 @@ import ./spacing
 // Marks an entry that comes from the previous page or a loss, or goes on to the next.
 const arrow = "->"
 
+// What a word processor makes of it.
+const drawn_arrow = "→"
+
 // The whole transcription of a page with no entries. Empty input isn't taken for one, since ditto
 // marks are carried across a blank page, and an empty file is more likely to be a mistake.
 const blank_page = "blank"
@@ -63,14 +66,15 @@ pub table Mistake | message: Str {
   hidden_ditto    | "there's an invisible character inside a ditto mark"
   late_arrow      | "only the first entry can begin with ->"
   early_arrow     | "only the last entry can end with ->"
+  mistyped_arrow  | "for an arrow, type -> at the very start or end of the line"
   hidden_entry    | "put a space after the # for a comment, or else remove the #"
   unsafe_to_print | "there's a control character"
 }
 
 pub data Invalid { line_number: Int, mistake: Mistake }
 
-// A page that `is_saved` isn't searched for partial or hidden ditto marks or hidden entries, since
-// earlier versions took those.
+// A page that `is_saved` isn't searched for partial or hidden ditto marks, hidden entries or
+// mistyped arrows, since earlier versions took those.
 pub fn parse(source: Str, is_saved: Bool = false) -> List<Item> {
   // Only a blank page has fewer lines than were typed.
   claim if succeeds {
@@ -113,6 +117,10 @@ pub fn parse(source: Str, is_saved: Bool = false) -> List<Item> {
     if row.text == loss_mark {
       items.push(:loss)
       continue
+    }
+
+    if not is_saved and has_mistyped_arrow(row.text) {
+      fail Invalid { line_number: row.number, mistake: :mistyped_arrow }
     }
 
     may_continue = at == 0 or rows[at - 1].text == loss_mark
@@ -167,6 +175,16 @@ fn content_rows(source: Str, is_saved: Bool) -> List<Row> {
 fn may_hide_entry(row: Str) -> Bool {
   rest = row.strip_prefix("#") else return false
   rest.count("|") >= column_count and rest.chars.first() is some(next) and not next.is_space()
+}
+
+// Returns whether an entry's row has a drawn arrow at either end, or any arrow before its text.
+fn has_mistyped_arrow(row: Str) -> Bool {
+  last_field = row.trim_suffix(arrow).cut_last('|').1 else return false
+  text = spacing.trim(last_field)
+  row.starts_with(drawn_arrow)
+    or row.ends_with(drawn_arrow)
+    or text.starts_with(drawn_arrow)
+    or text.starts_with(arrow)
 }
 
 // A saved row that's no entry without its invisible characters keeps them, as it used to.
