@@ -607,6 +607,18 @@ test "a join in the middle of an entry carries the last date written" with scena
   })
 }
 
+test "the second volunteer is told when a place is left partly a ditto mark" with scenarios {
+  with_book(2, () => {
+    _ = submit(1, "8 | Mar | 1742 | Little do | John son of ->")
+    expect submit(2, "-> | | | | Tom") == """
+      Page 2 is saved.
+      Joined pages 1 and 2, carrying 8 Mar 1742 | Little do
+        1-2 | 8 Mar 1742 | Little do | John son of Tom | its place is partly a ditto mark
+
+      """
+  })
+}
+
 test "the second volunteer is told when the arrows don't agree" with scenarios {
   with_book(3, () => {
     _ = submit(1, first_page)

@@ -108,6 +108,29 @@ test "the end of a place isn't doubled" {
     """
 }
 
+test "a place that begins or ends with do is unfinished, as are the ditto marks below" {
+  expect index_of([
+    "7 | Mar | 1742 | Great Ashby | Mary\n8 | \" | \" | Little do | John son of ->\n",
+    "-> | | | | Tom\n9 | \" | \" | \" | Eve\n10 | \" | \" | | ->\n",
+    "-> | | | Do Magna | Ann\n11 | \" | \" | Vila do | Rui son of ->\n",
+    "-> | | | Conde | Paulo\n12 | \" | \" | \" | Ines\n13 | \" | \" | Vila do | Ana, wife of ->\n",
+    "",
+  ]) == """
+    1 | 7 Mar 1742 | Great Ashby | Mary
+    3-4 | 11 Mar 1742 | Vila do Conde | Rui son of Paulo
+    4 | 12 Mar 1742 | Vila do Conde | Ines
+
+    Unfinished:
+    1-2 | 8 Mar 1742 | Little do | John son of Tom | its place is partly a ditto mark
+    2 | 9 Mar 1742 | Little do | Eve | its place is partly a ditto mark
+    2-3 | 10 Mar 1742 | Do Magna | Ann | its place is partly a ditto mark
+    4 | 13 Mar 1742 | Vila do | Ana, wife of -> | awaits page 5
+
+    3 finished, 4 unfinished. Pages missing: 5.
+
+    """
+}
+
 test "a later part doesn't settle a year that awaits a page" {
   expect index_of([
     "7 | Mar | 1741 | Oakley | Mary Reed",
