@@ -11,6 +11,8 @@ pub table Mark | text: Str {
   phrase       | "E F"
   unreadable   | "1?-"
   broken_year  | "2-="
+  do_last      | "G do"
+  do_first     | "Do H"
 }
 
 // How a line's text ends. Only a part of a split entry can have none.
@@ -50,6 +52,22 @@ fn Draft.ends_with_arrow(self, line: Int) -> Bool {
   @tears_at(line + 1).first()?.has_arrow_above else (@runs_on and line == @rows.size - 1)
 }
 
+// A "do" beside another word is refused, except in a place and toward an arrow.
+fn Draft.row(self, line: Int) -> [Mark; 4]? {
+  var row = try @rows.get(line)
+  for column in 0..4 {
+    is_refused = match row[column] {
+      :do_last => column < 3 or not @ends_with_arrow(line)
+      :do_first => column < 3 or not @begins_with_arrow(line)
+      else => false
+    }
+
+    if is_refused { row[column] = :phrase }
+  }
+
+  row
+}
+
 pub fn Draft.has_loss(self) -> Bool { @tears.any(tear => tear.rows_above <= @rows.size) }
 
 // Each line's text, if it has any, is different from every other's.
@@ -64,7 +82,7 @@ pub fn Draft.source(self, page: Int) -> Text {
   var lines = List<Text>()
   for at in 0..=@rows.size {
     for _ in @tears_at(at) { lines.push("lost") }
-    row = @rows.get(at) else break
+    row = @row(at) else break
     start = if @begins_with_arrow(at) { "->" } else { "" }
     end = if @ends_with_arrow(at) { "->" } else { "" }
     lines.push("{start}{row.map(mark => mark.text).join("|")}|{@text(page, at)}{end}")
@@ -94,7 +112,7 @@ fn items_of(book: [Draft?]) -> List<Item> {
 
     for line in 0..=draft.rows.size {
       for _ in draft.tears_at(line) { items.push(:loss(at + 1)) }
-      row = draft.rows.get(line) else break
+      row = draft.row(line) else break
       var group = Group {
         pages: [at + 1],
         rows: [row],
@@ -223,6 +241,11 @@ fn entry_lines(book: [Draft?]) -> (List<Text>, List<Text>, List<Text>) {
       why = edge_lack(items.get(at + 1), "no later page has its ending")
       if not lacks.has(why) { lacks.push(why) }
       words.push("->")
+    }
+
+    place = cells[3].lower_ascii()
+    if lacks.is_empty() and (place.starts_with("do ") or place.ends_with(" do")) {
+      lacks.push("its place is partly a ditto mark")
     }
 
     (from, to) = (group.pages[0], group.pages[group.pages.size - 1])

@@ -5,11 +5,15 @@ import ./model { Draft, Tear }
 import ./transcription
 
 // An empty source stands for a missing page.
-fn pages_of(sources: [Str]) -> List<FinishedPage> {
+fn pages_of(sources: [Str], is_saved: Bool = false) -> List<FinishedPage> {
   var pages = List<FinishedPage>()
   for at, source in sources {
     if source.is_empty() { continue }
-    pages.push(FinishedPage { number: at + 1, revision: 1, items: transcription.parse(source) })
+    pages.push(FinishedPage {
+      number: at + 1,
+      revision: 1,
+      items: transcription.parse(source, is_saved),
+    })
   }
 
   pages
@@ -21,8 +25,8 @@ fn losses_of(sources: [Str]) -> Text {
   losses(finding.stretches(pages, entries, sources.size), entries)
 }
 
-fn index_of(sources: [Str]) -> Text {
-  pages = pages_of(sources)
+fn index_of(sources: [Str], is_saved: Bool = false) -> Text {
+  pages = pages_of(sources, is_saved)
   entries = indexing.entries(pages, sources.size)
   index(entries, pages.map(page => page.number), indexing.pages_with_losses(pages), sources.size)
 }
@@ -129,6 +133,36 @@ test "a place that begins or ends with do is unfinished, as are the ditto marks 
     3 finished, 4 unfinished. Pages missing: 5.
 
     """
+}
+
+test "however an entry gets its place, it's finished unless do is the first or last of its words" {
+  (mark, space) = (each("do", "Do", "DO", "dO"), each(" ", "\u{a0}", "\u{200b} \u{ad}"))
+  (pattern, is_partial) = each(
+    (each("Little_%", "%_Magna", "%_%", "%_Vila_%_Conde", "Vila_%_Conde_%"), true),
+    (each("Vila_%_Conde", "Great_%ver", "%ver_Road", "Little_Li%", "Little-%", "Little_%."), false),
+  )
+
+  place = pattern.replace("_", space).replace("%", mark)
+  reason = if is_partial { " | its place is partly a ditto mark" } else { "" }
+  for cut in 1..=place.size {
+    // The place is whole on one page, or broken anywhere that leaves a plain letter after the
+    // break.
+    if cut < place.size and not place[cut].is_letter() { continue }
+    (start, rest) = (place[..cut], place[cut..])
+    if rest.lower_ascii() is "do" | "do." { continue }
+    sign = if rest.is_empty() { "" } else { "=" }
+    printed = index_of(["|||{start}{sign}|a ->", "->|||{rest}|b\n|||do|c"], is_saved: true)
+    expect printed.contains("1-2 |  | {place} | a b{reason}\n2 |  | {place} | c{reason}\n")
+    expect printed.starts_with("Unfinished:") == is_partial
+  }
+}
+
+test "a place that's only do is finished, and an entry with another reason gets no more" {
+  expect entries_of(["|||d=|a ->", "->|||o|b\n|||Little do|c ->\nlost\n->|||do Magna|d"]) == [
+    "1-2 |  | do | a b",
+    "2 |  | Little do | c -> | lost on page 2",
+    "2 | ? ? ? | do Magna | -> d | lost on page 2",
+  ]
 }
 
 test "a later part doesn't settle a year that awaits a page" {
