@@ -21,7 +21,8 @@
 9. `init` never starts a book that's too small for a page already submitted there.
 10. Nothing crosses a loss: no ditto mark is filled in, and no entry is joined, across one.
 11. A book with no `lost` line gives every answer as it did before losses could be marked, except
-    by README.md's rules on a claim's warning, invisible characters and mistyped arrows.
+    by README.md's rules on a claim's warning, invisible characters, mistyped arrows, and a place
+    that's partly a ditto mark.
 12. After a withdrawal, the index is what it would be if that page had never been submitted.
 13. A withdrawal that's refused changes nothing.
 14. None of the six invisible characters makes a ditto mark a value on a new page.

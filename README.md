@@ -140,6 +140,11 @@ nothing if the place so far is exactly that part, or ends with a space and then 
 `Oakley Okeley`, as do the ditto marks below. To mend that, correct the later page to have a ditto
 mark there.
 
+A page may break beside the `do` in a name, so `Vila do` and `Conde` give `Vila do Conde`. But if a
+place ends up with several words, and the first or last is `do`, in capitals or not, an entry that
+would be finished there is unfinished, with the reason `its place is partly a ditto mark`. That
+holds however it got the place. To mend it, write the name in full.
+
 ## Losses
 Nothing crosses a loss. An arrow that meets one stays in the entry's text, and a ditto mark that
 meets one prints `?`. Both give the reason `lost on page N`, for the nearest loss. Blank pages are
@@ -195,8 +200,9 @@ Proved, of the entries that are made from the parsed pages (src/index.stet and s
 
 Proved, of the rest:
 - The index's text lists each entry once, with the joined text of all its parts. An entry is listed
-  and counted as finished exactly when it has both ends and no unknown value, and as partly lost
-  exactly when it lacks something and all that it lacks is lost.
+  and counted as finished exactly when it has both ends, no unknown value, and no place that's found
+  to be partly a ditto mark. It's partly lost exactly when it lacks an end or a value, and all that
+  it lacks is lost. Finding the `do` in a place is only tested.
 - The date and place that are picked for printing are the entry's own, except that an empty column
   counts as unknown if the entry's beginning is lost.
 - The search that `losses` makes comes up empty exactly when no page has a loss.

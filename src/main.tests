@@ -356,7 +356,8 @@ test "a page that an earlier version took with such a mark still reads" with sce
     _ = submit(1, "|||Little Oakley|a")
     saved = read_file("b/pages/1.json") else panic("the page was saved")
     write_file("b/pages/1.json", saved.replace("Oakley", "do"))
-    expect output_of("index b").starts_with("1 |  | Little do | a\n")
+    expect output_of("index b")
+      .starts_with("Unfinished:\n1 |  | Little do | a | its place is partly a ditto mark\n")
   })
 }
 

@@ -4,12 +4,17 @@ import ./carry { Entry, PageNumber, Part, Value, rejoined }
 import ./losses { Side, Stretch }
 import ./page { Page }
 import ./rules { joined }
-import ./transcription { Column, column_count, date_column_count }
+import ./transcription { Column, column_count, date_column_count, is_partly_ditto }
 
-spec fn is_finished(entry: Entry) -> Bool {
+spec fn is_complete(entry: Entry) -> Bool {
   entry.beginning is :found
     and entry.ending is :found
     and every value in entry.values { value is :empty | :known(_) }
+}
+
+spec fn is_finished(entry: Entry) -> Bool {
+  is_complete(entry)
+    and not (entry.values[Int(Column.place)] is :known(place) and is_partly_ditto(place))
 }
 
 // It lacks nothing, or only what's lost.
@@ -17,6 +22,7 @@ spec fn is_settled(entry: Entry) -> Bool {
   entry.beginning is :found | :lost(_)
     and entry.ending is :found | :lost(_)
     and every value in entry.values { value is :empty | :known(_) | :lost(_) }
+    and (is_finished(entry) or not is_complete(entry))
 }
 
 spec fn finished_in(entries: [Entry]) -> [Entry] { entries.filter(entry => is_finished(entry)) }
@@ -168,7 +174,13 @@ fn value_text(value: Value) -> Text {
   }
 }
 
-type Lack = awaiting(PageNumber) | lost(PageNumber) | beginning | value_above(Column) | ending
+type Lack =
+  | awaiting(PageNumber)
+  | lost(PageNumber)
+  | beginning
+  | value_above(Column)
+  | ending
+  | whole_place
 
 table reason(lack: Lack) -> Text {
   :awaiting(page)      => "awaits page {page}"
@@ -176,6 +188,7 @@ table reason(lack: Lack) -> Text {
   :beginning           => "no earlier page has its beginning"
   :value_above(column) => "no {column.name} above its ditto mark"
   :ending              => "no later page has its ending"
+  :whole_place         => "its place is partly a ditto mark"
 }
 
 // Returns what keeps an entry from being finished.
@@ -205,6 +218,12 @@ fn lacks(entry: Entry) -> List<Lack> {
     :awaiting(page) => found.push(:awaiting(page))
     :unmatched => found.push(:ending)
     :lost(page) => _ = found.push_unique(:lost(page))
+  }
+
+  if found.is_empty()
+      and entry.values[Int(Column.place)] is :known(place)
+      and is_partly_ditto(place) {
+    found.push(:whole_place)
   }
 
   found

@@ -233,11 +233,20 @@ fn Line.has_partial_ditto(self) -> Bool {
     for at, word in words {
       is_in_middle =
         (at > 0 or (is_place and @continues)) and (at < words.size - 1 or (is_place and @runs_on))
-      if is_ditto_mark(word) and not (word.lower_ascii() == "do" and is_in_middle) { return true }
+      if is_ditto_mark(word) and not (is_bare_do(word) and is_in_middle) { return true }
     }
   }
 
   false
 }
+
+// Returns whether the "do" in a place's whole name has turned out not to be in its middle.
+pub fn is_partly_ditto(place: Str) -> Bool {
+  seen = spacing.visible(place)
+  words = unicode.words(seen)
+  words.size > 1 and (is_bare_do(words[0]) or is_bare_do(words[words.size - 1]))
+}
+
+fn is_bare_do(word: Str) -> Bool { word.equals_no_case_ascii("do") }
 
 fn is_ditto_mark(word: Str) -> Bool { ditto_marks.has(word.lower_ascii()) }
