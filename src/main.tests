@@ -620,6 +620,24 @@ test "the second volunteer is told when a place is left partly a ditto mark" wit
   })
 }
 
+test "a join reports a marriage with its =" with scenarios {
+  with_book(3, () => {
+    save_page(1, "7 | Mar | 1742 | Oakley | Mary Reed\n9 | \" | \" | \" | Tom Cole = ->\n")
+    expect submit(2, """
+      # checked →
+      \u{feff}-> | | | | Ann Hale
+      10 | " | " | " | Eve Hill, moved Ashby → Oakley
+      11 | " | " | | ->
+      """)
+      == """
+        Page 2 is saved.
+        Joined pages 1 and 2, carrying 9 Mar 1742 | Oakley
+          1-2 | 9 Mar 1742 | Oakley | Tom Cole = Ann Hale
+
+        """
+  })
+}
+
 test "the second volunteer is told when the arrows don't agree" with scenarios {
   with_book(3, () => {
     _ = submit(1, first_page)

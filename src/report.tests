@@ -165,6 +165,26 @@ test "a place that's only do is finished, and an entry with another reason gets 
   ]
 }
 
+test "a = or a hyphen that's a word by itself is kept at a break" {
+  expect index_of([
+    "7 | Mar | 1742 | Oakley | Tom Cole ->\n",
+    "-> | | | | = ->\n",
+    "-> | | | | Ann Hale\n8 | \" | \" | \" | John Reed - ->\n",
+    "-> | | | | weaver\n9 | \" | \" | \" | = ->\n",
+    "-> | | | | Eve Hill\n10 | \" | \" | \" | Mary Reed = Wil= ->\n",
+    "-> | | | | liam Smith- ->\n",
+    "-> | | | | Jones\n",
+  ]) == """
+    1-3 | 7 Mar 1742 | Oakley | Tom Cole = Ann Hale
+    3-4 | 8 Mar 1742 | Oakley | John Reed - weaver
+    4-5 | 9 Mar 1742 | Oakley | = Eve Hill
+    5-7 | 10 Mar 1742 | Oakley | Mary Reed = William Smith-Jones
+
+    4 finished, 0 unfinished. No pages missing.
+
+    """
+}
+
 test "a later part doesn't settle a year that awaits a page" {
   expect index_of([
     "7 | Mar | 1741 | Oakley | Mary Reed",
