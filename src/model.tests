@@ -21,6 +21,9 @@ pub table Wording | ending: Str {
   phrase          | " x"
   broken          | "="
   hyphened        | "-"
+  married         | " ="
+  dashed          | " -"
+  only_sign       | "="
   absent          | ""
 }
 
@@ -70,10 +73,11 @@ fn Draft.row(self, line: Int) -> [Mark; 4]? {
 
 pub fn Draft.has_loss(self) -> Bool { @tears.any(tear => tear.rows_above <= @rows.size) }
 
-// Each line's text, if it has any, is different from every other's.
+// Each line's text, if it's more than a sign, is different from every other's.
 fn Draft.text(self, page: Int, line: Int) -> Text {
   has_arrow = @begins_with_arrow(line) or @ends_with_arrow(line)
   if has_arrow and @wordings[line] is :absent { return "" }
+  if has_arrow and @wordings[line] is :only_sign { return @wordings[line].ending }
   "p{page}l{line}{@wordings[line].ending}"
 }
 
@@ -194,6 +198,24 @@ fn unbroken(pieces: [Text]) -> List<Text> {
   pieces.join("|").replace("=|", "").replace("-|", "-").split('|').map(value => copy value)
 }
 
+// A "=" or a hyphen that's a word by itself breaks nothing.
+fn wording(pieces: [Text]) -> Text {
+  var words = List<Text>()
+  for piece in pieces {
+    for at, word in piece.words().list() {
+      if at == 0 and words.last() is some(last) and last != "=" and last != "-" {
+        mended = unbroken([last, word])
+        _ = words.pop()
+        words += mended
+      } else {
+        words.push(word)
+      }
+    }
+  }
+
+  words.join(" ")
+}
+
 fn place_name(first: Str, later: [Text]) -> Text {
   var name = copy first
   for piece in later {
@@ -221,7 +243,7 @@ fn entry_lines(book: [Draft?]) -> (List<Text>, List<Text>, List<Text>) {
   for at, item in items {
     :group(group) = item else continue
     var lacks = List<Text>(), cells = List<Text>()
-    var words: List<Text> = [unbroken(group.words.filter(word => word != "")).join(" ")]
+    var words: List<Text> = [wording(group.words)]
     if group.continues {
       lacks.push(edge_lack(items.get(at - 1), "no earlier page has its beginning"))
       words.insert(0, "->")

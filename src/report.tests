@@ -399,6 +399,37 @@ test "every way to word an entry of four parts matches the model" {
   }
 }
 
+test "wherever the pages break between an entry's words, it reads as it does on one page" {
+  words = [
+    each("Tom", "=", "-", "Zoë"),
+    each("=", "-", "a=b", "=c", "-d"),
+    each("=", "-", "Ann"),
+    each("Hale", "=", "Wil="),
+  ]
+  (space, has_empty_part) = (each(" ", "\u{a0}", "\u{3000}", " \u{200b}"), each(false, true))
+  var text = copy words[0], sources: List<Text> = ["||||{words[0]}"]
+  for word in words[1..] {
+    if each(false, true) {
+      sources[sources.size - 1] += " ->"
+      if has_empty_part { sources.push("->||||->") }
+      sources.push("->||||{word}")
+      text += " {word}"
+    } else {
+      sources[sources.size - 1] += "{space}{word}"
+      text += "{space}{word}"
+    }
+  }
+
+  expect entries_of(sources.map(source => source[..]))
+    == ["{page_range(1, sources.size)} |  |  | {text}"]
+}
+
+test "a sign that stands alone in a date or a place still breaks it" {
+  expect entries_of(["=|Mar -|1742 =|Nether -|a ->", "->9|Apr|3|Stowey|b"])
+    == ["1-2 | 9 Mar -Apr 1742 3 | Nether -Stowey | a b"]
+  expect entries_of(["|||Nether =|a ->", "->|||Stowey|b"]) == ["1-2 |  | Nether Stowey | a b"]
+}
+
 test "an entry that's finished or partly lost doesn't change as the other pages come" (
   pages: [(Draft, Bool); 5],
 ) {
