@@ -21,12 +21,13 @@
 9. `init` never starts a book that's too small for a page already submitted there.
 10. Nothing crosses a loss: no ditto mark is filled in, and no entry is joined, across one.
 11. A book with no `lost` line gives every answer as it did before losses could be marked, except
-    by README.md's rules on a claim's warning, invisible characters, mistyped arrows, and a place
-    that's partly a ditto mark.
+    by README.md's rules on a claim's warning, invisible characters, mistyped arrows, a place
+    that's partly a ditto mark, and a `=` or hyphen that's a word by itself.
 12. After a withdrawal, the index is what it would be if that page had never been submitted.
 13. A withdrawal that's refused changes nothing.
 14. None of the six invisible characters makes a ditto mark a value on a new page.
 15. A page that an earlier version saved never becomes damaged.
+16. Joining an entry drops nothing from its text but a broken word's `=`.
 
 ## Other rules
 - The parts of an entry are joined only if both are marked. A marked part with no partner is kept
@@ -67,7 +68,8 @@
 - The parts of a place are compared exactly, so capitals matter, and only a plain space or a tab
   counts as the space before a repeated part.
 - A `?` that a volunteer types is a value like any other, and leaves nothing unfinished.
-- Text that ends with a hyphen at a break keeps the hyphen, and gets no space after it.
+- A word that ends with a hyphen at a break keeps the hyphen, and gets no space after it. In a date
+  or a place, a `=` or hyphen that stands alone is joined as if it ended a word.
 - After several missing pages, an entry is said to await the nearest.
 - A claim never expires, and a volunteer may hold several. Names are compared exactly.
 - A page that's being corrected stays in the index with its old text until the new one is submitted.

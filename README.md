@@ -104,7 +104,8 @@ page hasn't been submitted, and `index` finishes any joins that it left open.
   `"` `“` `”` `„` `〃` `''` `""` `’’` `‘’` `‘‘` `,,` `-"-` `d°` `do` `do.` `ditto` `ditto.`
   Nothing else counts, so `id.`, `'42`, `St James’` and `Little"` are values.
 - End the last line with `->` if its entry runs on, and begin the first with `->` if its entry began
-  earlier. A word that's broken there ends with `=`.
+  earlier. A word that's broken there ends with `=`. But a `=` or hyphen that's a word by itself in
+  the entry's text is kept, with a space after it: `Tom Cole = ->` and `Ann` give `Tom Cole = Ann`.
 - A page is refused if an entry's line begins or ends with `→`, or its text begins with `→` or `->`.
   **No other look-alike is caught,** such as `⇒` or `–>`. An arrow in the middle of the text is just
   text, and a page that's already saved keeps all of these.
@@ -203,6 +204,9 @@ Proved, of the rest:
   and counted as finished exactly when it has both ends, no unknown value, and no place that's found
   to be partly a ditto mark. It's partly lost exactly when it lacks an end or a value, and all that
   it lacks is lost. Finding the `do` in a place is only tested.
+- Joining two parts' text drops at most a `=` at the break, and never one that has a plain space or
+  nothing before it. Recognizing the other lone signs, which are hyphens and those after other
+  spaces or invisible characters, is only tested.
 - The date and place that are picked for printing are the entry's own, except that an empty column
   counts as unknown if the entry's beginning is lost.
 - The search that `losses` makes comes up empty exactly when no page has a loss.

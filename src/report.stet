@@ -4,6 +4,7 @@ import ./carry { Entry, PageNumber, Part, Value, rejoined }
 import ./losses { Side, Stretch }
 import ./page { Page }
 import ./rules { joined }
+import ./spacing
 import ./transcription { Column, column_count, date_column_count, is_partly_ditto }
 
 spec fn is_complete(entry: Entry) -> Bool {
@@ -119,7 +120,34 @@ fn page_summary(finished: [PageNumber], with_losses: [PageNumber], page_count: P
 
 spec fn text_of(parts: [Part]) -> [u8] {
   last = parts.last() else return []
-  joined(text_of(parts[..parts.size - 1]), last.line.text.bytes)
+  (start, rest) = (text_of(parts[..parts.size - 1]), last.line.text.bytes)
+  if rest.size > 0 and has_lone_sign(start) { start + [' '] + rest } else { joined(start, rest) }
+}
+
+// Every text that the program can hold passes the first two tests.
+spec fn has_lone_sign(start: [u8]) -> Bool {
+  start.size <= Size.max_items() and start.utf8() is some(text) and ends_with_lone_sign(text)
+}
+
+// A "=" or a hyphen that's a word by itself breaks no word. Such a "=" means "married".
+fn ends_with_lone_sign(text: Str) -> Bool {
+  before = (text.strip_suffix("=") else text.strip_suffix("-")) else return false
+  spacing.ends_between_words(before)
+}
+
+// Joins an entry's text so far to its next part's. In a date or a place, any sign is a break.
+fn joined_text(start: Str, rest: Str) -> Text {
+  // All that can be dropped is a "=" at the break, and not one that has a space or nothing before
+  // it.
+  claim result.bytes == start.bytes + rest.bytes
+    or result.bytes == start.bytes + [' '] + rest.bytes
+    or (start.ends_with("=")
+      and start != "="
+      and not start.ends_with(" =")
+      and result.bytes == start.bytes[..start.size - 1] + rest.bytes)
+
+  if not rest.is_empty() and ends_with_lone_sign(start) { return "{start} {rest}" }
+  rejoined(start, rest)
 }
 
 fn entry_line(entry: Entry) -> Text {
@@ -128,7 +156,7 @@ fn entry_line(entry: Entry) -> Text {
 
   pages = page_range(entry.parts[0].page, entry.parts[entry.parts.size - 1].page)
   var text = ""
-  for part in entry.parts { text = rejoined(text, part.line.text) }
+  for part in entry.parts { text = joined_text(text, part.line.text) }
 
   if entry.beginning is not :found { text = "-> {text}" }
   if entry.ending is not :found { text += " ->" }

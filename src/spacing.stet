@@ -15,3 +15,15 @@ pub fn trim(text: Str) -> Str {
 pub fn visible(text: Str) -> Text {
   if text.is_ascii() { text } else { unicode.split_where(text, is_invisible).join("") }
 }
+
+// Returns whether a character that's put after this text would be seen to begin a word.
+pub fn ends_between_words(text: Str) -> Bool {
+  claim if text.is_empty() or text.ends_with(" ") { result }
+
+  var rest = text
+  while rest.next_back() is some(c) {
+    if not is_invisible(c) { return c.is_space() }
+  }
+
+  true
+}
