@@ -1,9 +1,11 @@
 # Notes
 
 ## Open questions about the spec
-- Should a page be withdrawn while someone else has claimed it for a correction? The ticket has the
-  page end up free, which would break rule 5. So that's refused, in a message that names the holder,
-  until they release it or it's freed by force.
+- Is a ditto mark with an invisible character inside it, such as `ditto` with a soft hyphen, a mark?
+  Such a character is to be kept, but mustn't make a mark a value (rule 14). So a new page is refused.
+- Does a saved line read as before if ignoring its invisible characters only shows a partial ditto
+  mark or a mistyped arrow? A saved page isn't refused for those, so they're ignored there too. Then
+  `Little do` with one at its end is listed as unfinished, and the line's ditto marks are filled in.
 
 ## Rules that must always hold
 1. An entry that spans pages appears exactly once, even when both pages finish together, and no
@@ -76,7 +78,7 @@
 - Sending your last text for a page again succeeds without a claim, and changes nothing, unless it's
   a text that an earlier version took and this one refuses.
 - Withdrawing a page ends your own claim on it. Someone who didn't submit its latest text is told who
-  did, whoever holds the page.
+  did, whoever holds the page. Its author, if someone else holds it, is told who that is.
 - A withdrawal also makes and reports any joins that are open in the run of finished pages after it,
   so a damaged page there leaves it withdrawn but not rejoined. It reads no earlier page.
 - If a page's own joins can't be removed, it keeps its text, and the withdrawal exits with 3.
