@@ -143,8 +143,8 @@ pub fn parse(source: Str, is_saved: Bool = false) -> List<Item> {
   items
 }
 
-// `with_invisibles` has lost only the spaces at its ends, as it did in earlier versions.
-data Row { number: Int, text: Text, with_invisibles: Text }
+// If invisible characters were trimmed from `text`, `with_invisibles` still has them.
+data Row { number: Int, text: Text, with_invisibles: Text? = none }
 
 // Returns the lines that aren't empty or comments, with their tabs turned to spaces.
 fn content_rows(source: Str, is_saved: Bool) -> List<Row> {
@@ -155,14 +155,16 @@ fn content_rows(source: Str, is_saved: Bool) -> List<Row> {
       fail Invalid { line_number: at + 1, mistake: :unsafe_to_print }
     }
 
-    row = Row { number: at + 1, text: spacing.trim(spaced), with_invisibles: unicode.trim(spaced) }
+    typed = unicode.trim(spaced)
+    var row = Row { number: at + 1, text: spacing.trim(typed) }
+    if row.text.size < typed.size { row.with_invisibles = typed }
     if not is_saved and may_hide_entry(row.text) {
       fail Invalid { line_number: row.number, mistake: :hidden_entry }
     }
 
     if not row.text.starts_with("#") {
       if not row.text.is_empty() { rows.push(row) }
-    } else if is_saved and not row.with_invisibles.starts_with("#") {
+    } else if is_saved and not typed.starts_with("#") {
       // Earlier versions took this for an entry. It stays one where a comment would be refused.
       if may_hide_entry(row.text) { rows.push(row) } else { former_entries.push(row) }
     }
@@ -191,7 +193,7 @@ fn has_mistyped_arrow(row: Str) -> Bool {
 fn Row.parse(self, may_continue: Bool, may_run_on: Bool, is_saved: Bool) -> Line {
   parse_line(@text, may_continue, may_run_on, spacing.trim) catch mistake {
     if not is_saved { fail mistake }
-    parse_line(@with_invisibles, may_continue, may_run_on, unicode.trim)
+    parse_line(@with_invisibles else @text, may_continue, may_run_on, unicode.trim)
   }
 }
 
@@ -202,13 +204,19 @@ fn parse_line(row: Str, may_continue: Bool, may_run_on: Bool, trim: fn(Str) -> S
   if continues and not may_continue { fail Mistake.late_arrow }
   if runs_on and not may_run_on { fail Mistake.early_arrow }
 
-  fields = row.trim_prefix(arrow).trim_suffix(arrow).split('|').map(field => trim(field))
-  [day, month, year, place, text] = fields else fail Mistake.column_count
+  fields = row.trim_prefix(arrow).trim_suffix(arrow).split('|').list()
+  [day, month, year, place, rest] = fields else fail Mistake.column_count
+  text = trim(rest)
 
   // A page may break just after an entry's date, or just before its place.
   if text.is_empty() and not continues and not runs_on { fail Mistake.no_text }
 
-  cells = [parse_cell(day), parse_cell(month), parse_cell(year), parse_cell(place)]
+  cells = [
+    parse_cell(trim(day)),
+    parse_cell(trim(month)),
+    parse_cell(trim(year)),
+    parse_cell(trim(place)),
+  ]
   Line { cells, text, continues, runs_on }
 }
 
@@ -219,7 +227,9 @@ fn parse_cell(text: Str) -> Cell {
 
 // An invisible character is kept in the middle of a column, where it would make a mark a value.
 fn Line.has_hidden_ditto(self) -> Bool {
-  @cells.any(cell => cell is :written(text) and is_ditto_mark(spacing.visible(text)))
+  @cells.any(
+    cell => cell is :written(text) and not text.is_ascii() and is_ditto_mark(spacing.visible(text))
+  )
 }
 
 // Returns whether a ditto mark stands beside other words in a column. A bare "do" is also a word in
