@@ -78,7 +78,8 @@
 - Sending your last text for a page again succeeds without a claim, and changes nothing, unless it's
   a text that an earlier version took and this one refuses.
 - Withdrawing a page ends your own claim on it. Someone who didn't submit its latest text is told who
-  did, whoever holds the page. Its author, if someone else holds it, is told who that is.
+  did, whoever holds the page.
+- While someone else holds a page, its withdrawal is refused in a message that names the holder.
 - A withdrawal also makes and reports any joins that are open in the run of finished pages after it,
   so a damaged page there leaves it withdrawn but not rejoined. It reads no earlier page.
 - If a page's own joins can't be removed, it keeps its text, and the withdrawal exits with 3.

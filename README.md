@@ -88,7 +88,7 @@ stitch claim oakley 52 --as Ann
 stitch submit oakley 52 lines.txt --as Ann
 stitch withdraw oakley 2 --as Ann
 ```
-Look at `status` first: if page 52 already has a text, this replaces it, as a correction does.
+If `claim` warns that page 52 already has a text, stop there unless you mean to replace it.
 
 `withdraw` needs no claim. Page 2 is then as if nobody had touched it, and its next submission is
 revision 1. The later joins that it reached are made again. **Its text is gone, and no earlier one
@@ -117,7 +117,8 @@ page hasn't been submitted, and `index` finishes any joins that it left open.
   `#`, or the page is refused, since `#1 | Mar | 1742 | Ashby | Mary` may be meant as an entry.
 - Six invisible characters are ignored wherever spaces are: U+FEFF, U+200B, U+200C, U+200D, U+2060
   and U+00AD, at either end of a line or a column, and beside an arrow. **No others are ignored.**
-  Elsewhere they're kept, so a ditto mark with one inside it is refused.
+  Elsewhere they're kept, so a ditto mark with one inside it is refused. Earlier versions of `stitch`
+  may misread a page that has them, or call it damaged, so everyone on that book needs this one.
 
 ## The date and place of a split entry
 Clerks often write the date again at the head of a page. For day, month and year, each by itself,
@@ -241,7 +242,8 @@ Only tested:
 - The rest of what's printed: an entry's pages, date and place, its reasons, the pages that are
   missing or have losses, the lines of `losses`, and the joins that a submission reports. Generated
   books are compared with a model.
-- That a book with no `lost` line gives the answers that it did before losses could be marked.
+- That a book with no `lost` line gives the answers that it did before losses could be marked,
+  apart from the changes that rule 11 of NOTES.md names.
 - That the files hold each page's latest text, so that the order of submissions and corrections
   doesn't affect the index.
 - That a withdrawal clears the text from its page's file, and that neither a withdrawal nor a
