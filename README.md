@@ -242,8 +242,7 @@ Only tested:
 - The rest of what's printed: an entry's pages, date and place, its reasons, the pages that are
   missing or have losses, the lines of `losses`, and the joins that a submission reports. Generated
   books are compared with a model.
-- That a book with no `lost` line gives the answers that it did before losses could be marked,
-  apart from the changes that rule 11 of NOTES.md names.
+- That the index of a book with no `lost` line says nothing of losses.
 - That the files hold each page's latest text, so that the order of submissions and corrections
   doesn't affect the index.
 - That a withdrawal clears the text from its page's file, and that neither a withdrawal nor a
