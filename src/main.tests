@@ -9,55 +9,13 @@ import server/scenarios {
 import ./carry { Carry, Value }
 import ./join { Join }
 import ./model { Draft }
-import ./page { Page }
-
-// Runs a test's commands on a machine that has a new book in the folder b.
-fn with_book(page_count: Int, scene: fn()) {
-  scenarios.run(main, autostart: false, () => {
-    _ = output_of("init b --pages {page_count}")
-    scene()
-  })
+import ./scenes/helpers {
+  claim_page, failure, first_page, output_of, replacement_warning, save_page, saved_files,
+  second_page, submit, withdraw, with_book,
 }
 
-// Runs a command that has to succeed.
-fn output_of(arguments: Str, input: Str = "") -> Text {
-  result = run_command(arguments, input: input)
-  expect (result.exit_code, result.stderr) == (0, "")
-  result.stdout
-}
-
-// Returns the warning for claiming a page whose text was submitted by `author`.
-fn replacement_warning(number: Int, author: Str) -> Text {
-  "stitch: page {number} already has a text by {author}, and submitting will replace it for good\n"
-}
-
-// Claims a page, which has to bring a warning exactly if its file has a text.
-fn claim_page(number: Int, name: Str) {
-  saved = json.decode_saved<Page>(read_file("b/pages/{number}.json") else "\{}")
-  expect run_command("claim b {number} --as {name}") == CommandResult {
-    stdout: "Page {number} is yours.\n",
-    stderr: saved.submission.map(text => replacement_warning(number, text.volunteer)) else "",
-  }
-}
-
-// Claims a page for Ann, and submits it.
-fn submit(number: Int, source: Str) -> Text {
-  claim_page(number, "Ann")
-  output_of("submit b {number} --as Ann", input: source)
-}
-
-// Writes a page's file, as an earlier version left it.
-fn save_page(number: Int, source: Text) {
-  submission = `{"volunteer":"Ann","revision":1,"source":` + json.encode(source) + "}"
-  write_file("b/pages/{number}.json", `{"submission":` + submission + "}")
-}
-
-const first_page = "7|Mar|1742|Oakley|Mary Reed\n9|do|do|do|John, son of ->\n"
-const second_page = "->||||William Smith\n2|Apr|do|do|Ann Cole\n"
-
-fn failure(exit_code: Int, message: Str) -> CommandResult {
-  CommandResult { exit_code, stderr: "stitch: {message}\n" }
-}
+// Runs a test's commands on a machine that has the program, and no files.
+pub fn on_machine(scene: fn()) { scenarios.run(main, autostart: false, scene) }
 
 test "a page has one holder at a time" with scenarios {
   with_book(3, () => {
@@ -892,8 +850,6 @@ test "a date that an earlier version ran together in a saved join goes no furthe
   })
 }
 
-fn withdraw(number: Int) -> Text { output_of("withdraw b {number} --as Ann") }
-
 test "a withdrawn page is missing and free, and no earlier text comes back" with scenarios {
   with_book(3, () => {
     _ = submit(1, first_page)
@@ -927,11 +883,6 @@ test "a withdrawn page's next submission is a first one, even with the same text
     _ = withdraw(number)
     expect (submit(number, sources[number - 1]), output_of("status b")) == first
   })
-}
-
-// Returns the files of the first four pages and their joins.
-fn saved_files() -> List<Text?> {
-  [1, 2, 3, 4].flat_map(at => [read_file("b/pages/{at}.json"), read_file("b/joins/{at}.json")])
 }
 
 test "only the latest text's volunteer can withdraw it, and a refusal changes nothing"
@@ -1144,7 +1095,7 @@ test "a claim warns of a text that was submitted as it looked" with scenarios {
 }
 
 test "of two starts at once with different sizes, one is refused" with scenarios {
-  scenarios.run(main, autostart: false, () => {
+  on_machine(() => {
     check_concurrent("init b --pages 2", "init b --pages 3", reads: ["status b"])
   })
 }
@@ -1312,7 +1263,7 @@ test "whatever fails, a command happens completely or not at all" with scenarios
 }
 
 test "a book whose start was interrupted can be started again" with scenarios {
-  scenarios.run(main, autostart: false, () => {
+  on_machine(() => {
     _ = simulate(() => run_command("init b --pages 2"))
     _ = output_of("init b --pages 2")
     expect submit(1, "blank") == "Page 1 is saved.\n"
