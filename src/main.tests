@@ -10,8 +10,8 @@ import ./carry { Carry, Value }
 import ./join { Join }
 import ./model { Draft }
 import ./scenes/helpers {
-  claim_page, failure, first_page, output_of, replacement_warning, save_page, saved_files,
-  second_page, submit, withdraw, with_book,
+  claim_page, failure, first_page, output_of, pause_at_each_file_operation, replacement_warning,
+  save_page, saved_files, second_page, submit, withdraw, with_book,
 }
 
 // Runs a test's commands on a machine that has the program, and no files.
@@ -1061,16 +1061,13 @@ test "two claims at once act as if one came after the other" (first: Claiming, s
 test "a claim with no page doesn't get one that was finished as it looked" with scenarios {
   set_time_limit(120s)
   with_book(2, () => {
-    operation = each(1..=60)
-    (claimed, rival) = sim.pause_at_file_operation(
-      operation,
-      1s,
+    (claimed, rival) = pause_at_each_file_operation(
       () => output_of("claim b --as Cy"),
       _ => run_command("claim b 1 --as Ann").exit_code == 0
         and run_command("submit b 1 --as Ann", input: "blank").exit_code == 0,
+      limit: 60,
     )
 
-    if operation == 60 { expect rival is none }  // So no operation was left out.
     expect claimed == "Page {if rival == true { 2 } else { 1 }} is yours.\n"
   })
 }
@@ -1079,15 +1076,12 @@ test "a claim warns of a text that was submitted as it looked" with scenarios {
   set_time_limit(120s)
   with_book(1, () => {
     claim_page(1, "Ann")
-    operation = each(1..=60)
-    (result, rival) = sim.pause_at_file_operation(
-      operation,
-      1s,
+    (result, _) = pause_at_each_file_operation(
       () => run_command("claim b 1 --as Bob"),
       _ => output_of("submit b 1 --as Ann", input: "blank"),
+      limit: 60,
     )
 
-    if operation == 60 { expect rival is none }  // So no operation was left out.
     expect result == failure(1, "that page is claimed by Ann")
       or result
         == CommandResult { stdout: "Page 1 is yours.\n", stderr: replacement_warning(1, "Ann") }
@@ -1144,15 +1138,12 @@ test "wherever one submission is paused for another, each join is made once" wit
   with_busy_book(() => {
     _ = output_of(submissions[0])
     (paused, other) = each((1, 2), (2, 1))
-    operation = each(1..=160)
-    (first, second) = sim.pause_at_file_operation(
-      operation,
-      1s,
+    (first, second) = pause_at_each_file_operation(
       () => output_of(submissions[paused]),
       _ => output_of(submissions[other]),
+      limit: 160,
     )
 
-    if operation == 160 { expect second is none }  // So no operation was left out.
     printed = first + (second else output_of(submissions[other]))
     for left in 1..4 { expect printed.count("Joined pages {left} and") == 1 }
     expect_all_joined()
@@ -1234,15 +1225,12 @@ test "a reader sees the book at one instant" with scenarios {
   changes: List<Text> = [case.first, case.second]
   views = views_of(case.reader, changes)
   with_book_for_reader(() => {
-    operation = each(1..=100)
-    (seen, changed) = sim.pause_at_file_operation(
-      operation,
-      1s,
+    (seen, _) = pause_at_each_file_operation(
       () => output_of(case.reader),
       _ => for change in changes { make_change(change) },
+      limit: 100,
     )
 
-    if operation == 100 { expect changed is none }  // So no operation was left out.
     expect views.has(seen)
   })
 }
@@ -1408,15 +1396,12 @@ test "wherever a correction is killed, the next submission finishes its joins" w
     write_file("page5", "|||do|x")
     for number in [1, 5] { claim_page(number, "Ann") }
 
-    operation = each(1..=200)
-    (_, killed) = sim.pause_at_file_operation(
-      operation,
-      1s,
+    _ = pause_at_each_file_operation(
       () => run_command("submit b 1 page1 --as Ann"),
       caller => sim.kill(caller),
+      limit: 200,
     )
 
-    if operation == 200 { expect killed is none }  // So no operation was left out.
     next = each(1, 5)
     printed = output_of("submit b {next} page{next} --as Ann")
     is_corrected = output_of("show b 1").contains("Oakley")

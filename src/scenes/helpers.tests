@@ -1,5 +1,6 @@
 // What the tests in this folder share. They run the real main on a simulated machine.
 import json
+import sim
 import server/scenarios { CommandResult, read_file, run_command, write_file }
 import ../main { on_machine }
 import ../page { Page }
@@ -57,4 +58,18 @@ pub fn save_page(number: Int, source: Text) {
 // Returns the files of the first four pages and their joins.
 pub fn saved_files() -> List<Text?> {
   [1, 2, 3, 4].flat_map(at => [read_file("b/pages/{at}.json"), read_file("b/joins/{at}.json")])
+}
+
+// Runs the test once for each file operation of `paused`, with `meanwhile` running just before it.
+// The second result is none in the runs where `paused` ends first, and the last has to be one of
+// those, so that `limit` leaves no operation out.
+pub fn pause_at_each_file_operation<A, B>(
+  paused: concurrent fn() -> A,
+  meanwhile: concurrent fn(Int) -> B,
+  limit: Int,
+) -> (A, B?) {
+  operation = each(1..=limit)
+  results = sim.pause_at_file_operation(operation, 1s, paused, meanwhile)
+  if operation == limit { expect results.1 is none }
+  results
 }
