@@ -107,7 +107,7 @@ fn too_small(highest: Int) -> CommandResult {
   failure(1, "that's too few pages, since page {highest} is already claimed or submitted")
 }
 
-test "a book that has lost its book.json can't be started again too small" with scenarios {
+test "a book whose book.json is deleted can't be started again too small" with scenarios {
   with_book(5, () => {
     for number in [1, 3] { _ = submit(number, "||||a") }
     for number in [4, 5] { claim_page(number, "Bob") }
@@ -783,7 +783,7 @@ test "whatever is in the way of a join's files, the index is the same" with scen
   })
 }
 
-test "a join isn't trusted once the page before it is lost" with scenarios {
+test "a join isn't trusted once the file of the page before it is deleted" with scenarios {
   with_book(3, () => {
     for at, place in ["Oakley", "do", "do"] { _ = submit(at + 1, "|||{place}|x") }
     remove_file("b/pages/1.json")
@@ -821,7 +821,7 @@ test "the next volunteer isn't told a place that a killed correction replaced" w
   })
 }
 
-test "a submission carries nothing from a page that has been lost" with scenarios {
+test "a submission carries nothing from a page whose file has been deleted" with scenarios {
   with_book(4, () => {
     for at, place in ["Oakley", "do", "do"] { _ = submit(at + 1, "9|Mar|1742|{place}|x") }
     remove_file("b/pages/1.json")
@@ -1177,17 +1177,17 @@ test "a reader sees the book before a correction or after it" with scenarios {
   })
 }
 
-// Runs a command that has to succeed, with no message but a claim's warning.
-fn make_change(arguments: Str) {
-  if arguments.words().list() is ["claim", _, page, _, name] and page.to_int() is some(number) {
-    claim_page(number, name)
-  } else {
-    _ = output_of(arguments)
+type Change = command(arguments: Text) | claim_by_bob(page: Int)
+
+fn make_change(change: Change) {
+  match change {
+    :command(arguments) => _ = output_of(arguments)
+    :claim_by_bob(number) => claim_page(number, "Bob")
   }
 }
 
 // Returns what `reader` prints before the changes and after each.
-fn views_of(reader: Str, changes: [Text]) -> List<Text> {
+fn views_of(reader: Str, changes: [Change]) -> List<Text> {
   var views = List<Text>()
   with_book_for_reader(() => {
     views.push(output_of(reader))
@@ -1212,21 +1212,19 @@ fn with_book_for_reader(scene: fn()) {
 }
 
 // A reader that didn't shut the others out would see the second change without the first.
-table Overtaking | reader: Str | first: Str                 | second: Str {
-  corrections    | "index b"   | "submit b 1 new --as Ann"  | "submit b 3 new --as Ann"
-  losses         | "losses b"  | "submit b 1 torn --as Ann" | "submit b 3 torn --as Ann"
-  releases       | "status b"  | "release b 1 --as Ann"     | "release b 3 --as Ann"
-  claims         | "status b"  | "claim b 2 --as Bob"       | "claim b 4 --as Bob"
-}
-
 test "a reader sees the book at one instant" with scenarios {
   set_time_limit(120s)
-  case = each(Overtaking.all)
-  changes: List<Text> = [case.first, case.second]
-  views = views_of(case.reader, changes)
+  (reader, changes) = each(
+    ("index b", [1, 3].map(number => Change.command("submit b {number} new --as Ann"))),
+    ("losses b", [1, 3].map(number => Change.command("submit b {number} torn --as Ann"))),
+    ("status b", [1, 3].map(number => Change.command("release b {number} --as Ann"))),
+    ("status b", [2, 4].map(number => Change.claim_by_bob(number))),
+  )
+
+  views = views_of(reader, changes)
   with_book_for_reader(() => {
     (seen, _) = pause_at_each_file_operation(
-      () => output_of(case.reader),
+      () => output_of(reader),
       _ => for change in changes { make_change(change) },
       limit: 100,
     )
@@ -1335,10 +1333,13 @@ test "withdrawals among the submissions give the model's index and joins" (
   })
 }
 
+// Each version of the rules that joins have been saved under, and one that's still to come.
+type RulesVersion = Int where 1 <= it <= 5
+
 test "whatever a saved join holds, the next page is saved and the index is right" (
   pages: [Draft; 3],
   saved: Join,
-  rules: SmallBookPage,
+  rules: RulesVersion,
 ) with scenarios {
   set_time_limit(120s)
   with_book(3, () => {
@@ -1357,7 +1358,7 @@ test "whatever is left of the joins, a submission reports the right ones and lea
   earlier: [Draft; 5],
   later: [Draft; 5],
   leftovers: [Leftover; 4],
-  loses_first_page: Bool,
+  deletes_first_page: Bool,
   number: SmallBookPage,
   draft: Draft,
 ) with scenarios {
@@ -1377,7 +1378,7 @@ test "whatever is left of the joins, a submission reports the right ones and lea
     }
 
     var latest = later.map(page => some(page))
-    if loses_first_page {
+    if deletes_first_page {
       remove_file("b/pages/1.json")
       latest[0] = none
     }
