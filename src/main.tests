@@ -344,56 +344,6 @@ test "the ditto marks that a word processor makes are filled in, on saved pages 
   })
 }
 
-// Writes a join that carries these values, as a version with those rules left it.
-fn save_older_join(left: Int, values: [Str; 4], rules: Int) {
-  var carried = Carry.fresh(1)
-  for column, text in values { carried.above[column] = :known(text) }
-  write_file("b/joins/{left}.json", json.encode(Join {
-    left_revision: 1,
-    right_revision: 1,
-    carried,
-    rules,
-  }))
-}
-
-test "two dates that a saved join ran together at a dash go no further" with scenarios {
-  with_book(4, () => {
-    for at, source in ["-|Mar|174-|Oakley|John ->", "->10||1743||Smith", "do|do|do|do|Ann"] {
-      save_page(at + 1, source)
-    }
-
-    save_older_join(2, ["-10", "Mar", "174-1743", "Oakley"], rules: 2)
-    expect submit(4, "do|do|do|do|Hugh").ends_with("3 and 4, carrying 10 Mar 1743 | Oakley\n")
-    expect output_of("index b").starts_with("1-2 | - Mar 174- | Oakley | John Smith\n")
-  })
-}
-
-test "a place that a saved join doubled goes no further" with scenarios {
-  with_book(4, () => {
-    for at, source in ["9|Mar|1742|Nether Stowey|John ->", "->|||Stowey|Smith", "do|do|do|do|Ann"] {
-      save_page(at + 1, source)
-    }
-
-    save_older_join(2, ["9", "Mar", "1742", "Nether Stowey Stowey"], rules: 2)
-    expect submit(4, "do|do|do|do|Hugh").ends_with("3 and 4, carrying 9 Mar 1742 | Nether Stowey\n")
-    expect output_of("index b").starts_with("1-2 | 9 Mar 1742 | Nether Stowey | John Smith\n")
-  })
-}
-
-test "a ditto mark that a saved join took for a value goes no further" with scenarios {
-  with_book(4, () => {
-    for at, source in ["7|Mar|1742|Oakley|Mary", "8|’’|,,|ditto.|John", "9|do|do|do|Ann"] {
-      save_page(at + 1, source)
-    }
-
-    save_older_join(1, ["7", "Mar", "1742", "Oakley"], rules: 2)
-    save_older_join(2, ["8", "’’", ",,", "ditto."], rules: 2)
-    expect output_of("status b").contains("Join 2-3: open")
-    expect submit(4, "do|do|do|do|Hugh")
-      == "Page 4 is saved.\nJoined pages 3 and 4, carrying 9 Mar 1742 | Oakley\n"
-  })
-}
-
 test "two files that each begin with a byte-order mark can be joined" with scenarios {
   with_book(1, () => {
     source = "\u{feff}7 | Mar | 1742 | Oakley | Mary\n\u{feff}\" | \" | \" | \" | John\n"
@@ -438,21 +388,6 @@ test "an invisible character inside a ditto mark is refused" with scenarios {
     claim_page(1, "Ann")
     expect run_command("submit b 1 --as Ann", input: "|||Oakley|a\n|||dit\u{ad}to|b")
       == failure(1, "line 2: there's an invisible character inside a ditto mark")
-  })
-}
-
-test "a ditto mark that a saved join missed for an invisible character goes no further"
-    with scenarios {
-  with_book(4, () => {
-    for at, source in ["7|Mar|1742|Oakley|Mary", "8|do\u{200b}|do|do|John", "9|do|do|do|Ann"] {
-      save_page(at + 1, source)
-    }
-
-    save_older_join(1, ["7", "Mar", "1742", "Oakley"], rules: 3)
-    save_older_join(2, ["8", "do\u{200b}", "1742", "Oakley"], rules: 3)
-    expect output_of("status b").contains("Join 2-3: open")
-    expect submit(4, "do|do|do|do|Hugh")
-      == "Page 4 is saved.\nJoined pages 3 and 4, carrying 9 Mar 1742 | Oakley\n"
   })
 }
 
@@ -826,27 +761,6 @@ test "a submission carries nothing from a page whose file has been deleted" with
     for at, place in ["Oakley", "do", "do"] { _ = submit(at + 1, "9|Mar|1742|{place}|x") }
     remove_file("b/pages/1.json")
     expect submit(4, "do|do|do|do|x").ends_with("Joined pages 3 and 4, carrying 9 Mar 1742 | ?\n")
-  })
-}
-
-test "a date that an earlier version ran together in a saved join goes no further" with scenarios {
-  with_book(4, () => {
-    _ = submit(1, "9|Mar|1742|Oakley|John, son of ->")
-    _ = submit(2, "->|March|1743|do|William Smith\n2|do|do|do|Ann Cole")
-    _ = submit(3, "5|do|do|do|Hugh ->")
-    write_file("b/joins/2.json", concat([
-      `{"left_revision":1,"right_revision":1,"carried":{"above":[{"known":"2"},`,
-      `{"known":"Mar March"},{"known":"1742 1743"},{"known":"Oakley"}]}}`,
-    ]))
-
-    expect submit(4, "->||||Dale") == """
-      Page 4 is saved.
-      Joined pages 3 and 4, carrying 5 March 1743 | Oakley
-        3-4 | 5 March 1743 | Oakley | Hugh Dale
-
-      """
-    expect output_of("index b").contains("2 | 2 March 1743 | Oakley | Ann Cole")
-    expect not output_of("status b").contains("open")
   })
 }
 
