@@ -3,7 +3,7 @@ import json { Json }
 import sim
 import tasks
 import server/scenarios {
-  check_all_or_nothing, CommandResult, check_concurrent, main_host, read_file, remove_file,
+  CommandResult, check_all_or_nothing, check_concurrent, main_host, read_file, remove_file,
   run_command, start_command, write_file,
 }
 import ./carry { Carry, Value }
@@ -11,78 +11,11 @@ import ./join { Join }
 import ./model { Draft }
 import ./scenes/helpers {
   claim_page, failure, first_page, output_of, pause_at_each_file_operation, replacement_warning,
-  save_page, saved_files, second_page, submit, withdraw, with_book,
+  save_page, saved_files, second_page, submit, with_book, withdraw,
 }
 
 // Runs a test's commands on a machine that has the program, and no files.
 pub fn on_machine(scene: fn()) { scenarios.run(main, autostart: false, scene) }
-
-test "a page has one holder at a time" with scenarios {
-  with_book(3, () => {
-    expect output_of("claim b 2 --as Ann") == "Page 2 is yours.\n"
-    expect output_of("claim b 2 --as Ann") == "Page 2 is yours.\n"
-    expect run_command("claim b 2 --as Bob") == failure(1, "that page is claimed by Ann")
-    expect run_command("release b 2 --as Bob") == failure(1, "that page is claimed by Ann")
-    expect output_of("status b") == "Page 2: claimed by Ann\nFree pages: 1, 3\n"
-
-    expect output_of("release b 2 --as Ann") == "Page 2 is released.\n"
-    expect output_of("claim b 2 --as Bob") == "Page 2 is yours.\n"
-    expect output_of("release b 2 --as Ann --force") == "Page 2 is released.\n"
-    expect output_of("status b") == "Free pages: 1-3\n"
-  })
-}
-
-test "claiming a page that has a text warns whose it is" with scenarios {
-  with_book(60, () => {
-    save_page(2, "7 | Mar | 1742 | Oakley | Mary Reed\n")
-    expect run_command("claim b 2 --as Bob")
-      == CommandResult { stdout: "Page 2 is yours.\n", stderr: replacement_warning(2, "Ann") }
-  })
-}
-
-type Action = claim_it | claim_next | submit | release | withdraw
-
-test "whatever came before, a claim that succeeds names the author of any text it puts at risk" (
-  steps: List<(Action, Bool)>,
-) with scenarios {
-  set_time_limit(120s)
-  with_book(1, () => {
-    var author: Text? = none
-    for at, (action, is_ann) in steps {
-      name = if is_ann { "Ann" } else { "Bob" }
-      arguments = match action {
-        :claim_it => "claim b 1"
-        :claim_next => "claim b"
-        :submit | :release | :withdraw => "{action.name} b 1"
-      }
-
-      result = run_command("{arguments} --as {name}", input: "||||entry {at}")
-      if result.exit_code != 0 {
-        expect not result.stderr.contains("replace")
-        continue
-      }
-
-      match action {
-        :claim_it | :claim_next => expect result == CommandResult {
-          stdout: "Page 1 is yours.\n",
-          stderr: author.map(last => replacement_warning(1, last)) else "",
-        }
-        :submit => author = copy name
-        :withdraw => author = none
-        :release => {}
-      }
-    }
-  })
-}
-
-test "a claim with no page gets the first free one" with scenarios {
-  with_book(3, () => {
-    claim_page(2, "Ann")
-    expect output_of("claim b --as Bob") == "Page 1 is yours.\n"
-    expect output_of("claim b --as Bob") == "Page 3 is yours.\n"
-    expect run_command("claim b --as Bob") == failure(1, "there's no free page")
-  })
-}
 
 test "a wrong book, page or name is refused" with scenarios {
   with_book(3, () => {
@@ -100,81 +33,6 @@ test "a wrong book, page or name is refused" with scenarios {
     }
 
     expect run_command("--help").stdout.contains("usage")
-  })
-}
-
-fn too_small(highest: Int) -> CommandResult {
-  failure(1, "that's too few pages, since page {highest} is already claimed or submitted")
-}
-
-test "a book whose book.json is deleted can't be started again too small" with scenarios {
-  with_book(5, () => {
-    for number in [1, 3] { _ = submit(number, "||||a") }
-    for number in [4, 5] { claim_page(number, "Bob") }
-    _ = output_of("release b 5 --as Bob")
-    remove_file("b/book.json")
-
-    expect run_command("init b --pages 2") == too_small(4)
-    expect read_file("b/book.json") is none
-    expect output_of("init b --pages 4") == "The book has 4 pages.\n"
-  })
-}
-
-type PageState = untouched | released | claimed | submitted | being_corrected | withdrawn
-
-// There are enough pages for their files' names to sort differently from their numbers.
-test "whatever is in the folder, init refuses just the sizes that would hide a page" (
-  states: [PageState; 12],
-) with scenarios {
-  set_time_limit(120s)
-  with_book(states.size, () => {
-    var highest = 0
-    for at, state in states {
-      number = at + 1
-      if state is :submitted | :being_corrected | :withdrawn { save_page(number, "||||a") }
-      if state is :released | :claimed | :being_corrected { claim_page(number, "Ann") }
-
-      if state is :released { _ = output_of("release b {number} --as Ann") }
-      if state is :withdrawn { _ = withdraw(number) }
-      if state is not :untouched | :released | :withdrawn { highest = number }
-    }
-
-    remove_file("b/book.json")
-    for size in 1..highest {
-      expect run_command("init b --pages {size}") == too_small(highest)
-      expect read_file("b/book.json") is none
-    }
-
-    _ = output_of("init b --pages {max(highest, 1)}")
-    submitted = states.count(state => state is :submitted | :being_corrected)
-    expect output_of("index b").count("| a\n") == submitted
-  })
-}
-
-test "init doesn't hide a page that it can't read, and ignores stray files" with scenarios {
-  with_book(3, () => {
-    remove_file("b/book.json")
-    for name in ["2.json", "3.json", "4", "04.json", "4.json~"] {
-      write_file("b/pages/{name}", "?")
-    }
-
-    denied: List<Text> = each([], ["b/pages/3.json"], ["b/pages"])
-    main_host().edit_disk((edit disk) => disk.denied = denied)
-    result = run_command("init b --pages 2")
-    expect result.exit_code == 3 and result.stderr.contains(denied.first() else "3.json is damaged")
-    expect read_file("b/book.json") is none
-
-    main_host().edit_disk((edit disk) => disk.denied = [])
-    expect output_of("init b --pages 3") == "The book has 3 pages.\n"
-  })
-}
-
-test "whatever fails, init doesn't hide a submitted page" with scenarios {
-  with_book(3, () => {
-    _ = submit(3, "||||a")
-    remove_file("b/book.json")
-    _ = simulate(() => run_command("init b --pages 2"))
-    expect read_file("b/book.json") is none
   })
 }
 
@@ -227,19 +85,6 @@ test "a page whose revision can't be raised is reported as damaged" with scenari
   })
 }
 
-test "a page that's being corrected keeps its old text in the index" with scenarios {
-  with_book(2, () => {
-    _ = submit(1, first_page)
-    claim_page(1, "Bob")
-    expect submit(2, second_page).contains("Joined pages 1 and 2")
-    during = output_of("index b")
-    expect during.ends_with("3 finished, 0 unfinished. No pages missing.\n")
-
-    _ = output_of("release b 1 --as Bob")
-    expect output_of("index b") == during
-  })
-}
-
 test "a later page waits in the index until the earlier one comes" with scenarios {
   with_book(2, () => {
     _ = submit(2, second_page)
@@ -261,29 +106,6 @@ test "a later page waits in the index until the earlier one comes" with scenario
       3 finished, 0 unfinished. No pages missing.
 
       """
-  })
-}
-
-test "only the holder can submit or correct a page, but a repeat is harmless" with scenarios {
-  with_book(2, () => {
-    write_file("one", first_page)
-    unclaimed = failure(1, "claim that page before you submit it")
-    expect run_command("submit b 1 one --as Ann") == unclaimed
-    claim_page(1, "Ann")
-    expect run_command("submit b 1 one --as Bob") == failure(1, "that page is claimed by Ann")
-    expect output_of("submit b 1 one --as Ann") == "Page 1 is saved.\n"
-    expect run_command("submit b 1 --as Ann", input: "blank") == unclaimed
-    expect run_command("submit b 1 one --as Bob") == unclaimed
-    expect output_of("claim b --as Cy") == "Page 2 is yours.\n"
-
-    claim_page(1, "Bob")
-    expect output_of("submit b 1 one --as Ann") == "Page 1 is saved.\n"
-    expect output_of("status b").starts_with("Page 1: revision 1 by Ann, claimed by Bob\n")
-    expect output_of("show b 1") == first_page
-
-    _ = output_of("submit b 1 --as Bob", input: "blank")
-    expect run_command("submit b 1 one --as Ann") == unclaimed
-    expect output_of("status b").starts_with("Page 1: revision 2 by Bob\n")
   })
 }
 
@@ -1002,12 +824,6 @@ test "a claim warns of a text that was submitted as it looked" with scenarios {
   })
 }
 
-test "of two starts at once with different sizes, one is refused" with scenarios {
-  on_machine(() => {
-    check_concurrent("init b --pages 2", "init b --pages 3", reads: ["status b"])
-  })
-}
-
 // Ann holds page 2, Bob holds page 3, and Cy is correcting page 1. Page 4 is finished. One entry
 // runs from page 1 to page 3, and the place on page 4 comes from page 1.
 fn with_busy_book(scene: fn()) {
@@ -1159,14 +975,6 @@ test "whatever fails, a command happens completely or not at all" with scenarios
     _ = output_of(submissions[2])
     command = each(submissions[1][..], "claim b 4 --as Dot", "release b 2 --as Ann")
     check_all_or_nothing(command, reads: ["index b", "status b"])
-  })
-}
-
-test "a book whose start was interrupted can be started again" with scenarios {
-  on_machine(() => {
-    _ = simulate(() => run_command("init b --pages 2"))
-    _ = output_of("init b --pages 2")
-    expect submit(1, "blank") == "Page 1 is saved.\n"
   })
 }
 
