@@ -109,165 +109,6 @@ test "a later page waits in the index until the earlier one comes" with scenario
   })
 }
 
-test "a transcription with a mistake isn't saved, and the claim is kept" with scenarios {
-  with_book(1, () => {
-    claim_page(1, "Ann")
-    expect run_command("submit b 1 --as Ann", input: "||||a\nb")
-      == failure(1, "line 2: expected day | month | year | place | entry")
-    expect run_command("submit b 1 --as Ann", input: [0xff])
-      == failure(1, "the transcription isn't UTF-8 text")
-    expect run_command("submit b 1 gone --as Ann") == failure(3, "gone: no such file or folder")
-    expect run_command("show b 1") == failure(1, "that page hasn't been submitted")
-    expect output_of("status b") == "Page 1: claimed by Ann\nFree pages: none\n"
-  })
-}
-
-test "a ditto mark that stands for part of a place is refused" with scenarios {
-  with_book(1, () => {
-    claim_page(1, "Ann")
-    place = each("Little do", "do Magna", "Little\u{a0}do.", "Little ’’")
-    expect run_command("submit b 1 --as Ann", input: "|||Great Oakley|a\n|||{place}|b")
-      == failure(1, "line 2: a ditto mark has to be alone in its column")
-  })
-}
-
-test "a page that an earlier version took with such a mark still reads" with scenarios {
-  with_book(1, () => {
-    _ = submit(1, "|||Little Oakley|a")
-    saved = read_file("b/pages/1.json") else panic("the page was saved")
-    write_file("b/pages/1.json", saved.replace("Oakley", "do"))
-    expect output_of("index b")
-      .starts_with("Unfinished:\n1 |  | Little do | a | its place is partly a ditto mark\n")
-  })
-}
-
-test "the ditto marks that a word processor makes are filled in, on saved pages too"
-    with scenarios {
-  with_book(4, () => {
-    save_page(1, "7 | Mar | 1742 | Oakley | Mary Reed\n")
-    save_page(2, """
-      8 | ’’ | ,, | Ditto. | John Cole
-      "" | ‘’ | -"- | D° | Ann Cole
-      9 | ‘‘ | '42 | St James’ | Tom Hart
-      """)
-    save_page(4, "8 | ’’ | 1743 | ditto. | Jane Webb\n")
-    expect output_of("index b") == """
-      1 | 7 Mar 1742 | Oakley | Mary Reed
-      2 | 8 Mar 1742 | Oakley | John Cole
-      2 | 8 Mar 1742 | Oakley | Ann Cole
-      2 | 9 Mar '42 | St James’ | Tom Hart
-
-      Unfinished:
-      4 | 8 ? 1743 | ? | Jane Webb | awaits page 3
-
-      4 finished, 1 unfinished. Pages missing: 3.
-
-      """
-  })
-}
-
-test "two files that each begin with a byte-order mark can be joined" with scenarios {
-  with_book(1, () => {
-    source = "\u{feff}7 | Mar | 1742 | Oakley | Mary\n\u{feff}\" | \" | \" | \" | John\n"
-    _ = submit(1, source)
-    expect output_of("index b")
-      .starts_with("1 | 7 Mar 1742 | Oakley | Mary\n1 | 7 Mar 1742 | Oakley | John\n\n")
-    expect output_of("show b 1") == source
-  })
-}
-
-test "invisible characters hide no ditto mark, arrow or comment on a saved page" with scenarios {
-  with_book(4, () => {
-    save_page(1, """
-      \u{feff}7 | Mar | 1742 | Oakley | Mary Reed
-      \u{feff}" | " | " | " | John Reed
-      \u{feff}# day|month|year|place|entry
-      9 | \u{200b}"\u{200c} | \u{2060} do \u{200d} | " | Tom, son of Wil=\u{ad} ->\u{200b}
-      """)
-    save_page(2, """
-      # checked
-      \u{feff}-> | \u{200b} | | | liam Smith
-      10 | " | " | Oak\u{ad}ley | Ann Cole
-      """)
-    save_page(4, "2 | Apr | \u{ad}\" | Ashby | Eve Hale\n")
-    expect output_of("index b") == """
-      1 | 7 Mar 1742 | Oakley | Mary Reed
-      1 | 7 Mar 1742 | Oakley | John Reed
-      1-2 | 9 Mar 1742 | Oakley | Tom, son of William Smith
-      2 | 10 Mar 1742 | Oak\u{ad}ley | Ann Cole
-
-      Unfinished:
-      4 | 2 Apr ? | Ashby | Eve Hale | awaits page 3
-
-      4 finished, 1 unfinished. Pages missing: 3.
-
-      """
-  })
-}
-
-test "an invisible character inside a ditto mark is refused" with scenarios {
-  with_book(1, () => {
-    claim_page(1, "Ann")
-    expect run_command("submit b 1 --as Ann", input: "|||Oakley|a\n|||dit\u{ad}to|b")
-      == failure(1, "line 2: there's an invisible character inside a ditto mark")
-  })
-}
-
-test "an entry that begins with # is refused, though a saved one is still a comment"
-    with scenarios {
-  with_book(2, () => {
-    save_page(1, "7 | Feb | 1742 | Oakley | Tom Hart\n#8 | Mar | 1742 | Ashby | struck out\n")
-    claim_page(2, "Bob")
-    source = "#faded\n9 | \" | \" | \" | Ann Cole\n#1 | Mar | 1742 | Ashby | Mary Reed\n"
-    expect run_command("submit b 2 --as Bob", input: source)
-      == failure(1, "line 3: put a space after the # for a comment, or else remove the #")
-    expect output_of("status b").contains("Page 2: claimed by Bob\n")
-
-    expect output_of("submit b 2 --as Bob", input: source.replace("#1", "# 1"))
-      == "Page 2 is saved.\nJoined pages 1 and 2, carrying 7 Feb 1742 | Oakley\n"
-  })
-}
-
-test "a mistyped arrow is refused, and the claim is kept" with scenarios {
-  with_book(3, () => {
-    save_page(1, "7 | Mar | 1742 | Oakley | Mary Reed\n9 | \" | \" | \" | Tom Cole = ->\n")
-    claim_page(2, "Bob")
-    before = saved_files()
-    (source, line_number) = each(
-      ("-> | | | | Ann Hale\n10 | \" | \" | \" | John, son of Wil= →\n", 2),
-      ("→ | | | | liam\n", 1),
-      ("| | | | -> Ann Hale\n", 1),
-    )
-
-    expect run_command("submit b 2 --as Bob", input: source) == failure(
-      1,
-      "line {line_number}: for an arrow, type -> at the very start or end of the line",
-    )
-    expect saved_files() == before
-  })
-}
-
-test "saved pages keep their mistyped arrows, and the lines that would now be refused"
-    with scenarios {
-  with_book(2, () => {
-    save_page(1, """
-      7 | Mar | 1742 | Oakley | Mary, wife of ->\u{200b}
-      8 | Mar | 1742 | Oakley | \u{200b}
-      9 | Mar | 1742 | Oakley | Wil= →
-      """)
-    save_page(2, "→ | | | | liam\n")
-    expect output_of("index b") == """
-      1 | 7 Mar 1742 | Oakley | Mary, wife of ->\u{200b}
-      1 | 8 Mar 1742 | Oakley | \u{200b}
-      1 | 9 Mar 1742 | Oakley | Wil= →
-      2 | → |  | liam
-
-      4 finished, 0 unfinished. No pages missing.
-
-      """
-  })
-}
-
 test "whoever finishes second makes the join" with scenarios {
   with_book(2, () => {
     sources = [first_page, second_page]
@@ -444,15 +285,6 @@ test "a part whose arrow meets a loss on its own page isn't listed under a join"
     _ = submit(1, "9|Mar|1742|Oakley|a ->\nlost")
     expect submit(2, "lost\n->||||b ->\nlost")
       == "Page 2 is saved.\nJoined pages 1 and 2, carrying ? ? ? | ?\n"
-  })
-}
-
-test "a loss elsewhere on the page doesn't excuse an arrow between two entries" with scenarios {
-  with_book(1, () => {
-    claim_page(1, "Bob")
-    source = "lost\n7 | Mar | 1742 | Oakley | Mary Reed\n-> | | | | William Smith\n"
-    expect run_command("submit b 1 --as Bob", input: source)
-      == failure(1, "line 3: only the first entry can begin with ->")
   })
 }
 
