@@ -73,3 +73,5 @@ pub fn pause_at_each_file_operation<A, B>(
   if operation == limit { expect results.1 is none }
   results
 }
+
+pub type SmallBookPage = Int where 1 <= it <= 5
