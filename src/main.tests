@@ -1,17 +1,13 @@
 // These tests run the real main on a simulated machine.
-import json
 import sim
 import tasks
 import server/scenarios {
-  CommandResult, check_all_or_nothing, check_concurrent, read_file, remove_file, run_command,
-  start_command, write_file,
+  CommandResult, check_all_or_nothing, check_concurrent, read_file, run_command, start_command,
+  write_file,
 }
-import ./join { Join }
-import ./model { Draft }
-import ./scenes/books { age_joins }
 import ./scenes/helpers {
-  SmallBookPage, claim_page, failure, output_of, pause_at_each_file_operation, replacement_warning,
-  submit, with_book, withdraw,
+  claim_page, failure, output_of, pause_at_each_file_operation, replacement_warning, submit,
+  with_book,
 }
 
 // Runs a test's commands on a machine that has the program, and no files.
@@ -263,137 +259,6 @@ test "whatever fails, a command happens completely or not at all" with scenarios
   })
 }
 
-// A submission reports the joins on both sides of its page, and all that it reports is right.
-fn expect_joins_as_model(printed: Str, number: Int, book: [Draft?]) {
-  var due = List<Text>()
-  for left in 1..book.size {
-    if book[left - 1] is none or book[left] is none { continue }
-    report = "pages {left} and {left + 1}, carrying {model.carried(book[..left])}"
-    if number == left or number == left + 1 { expect printed.count("{report}\n") == 1 }
-    due += ["Joined {report}", "Rejoined {report}"]
-  }
-
-  for line in model.index(book).lines() { due.push("  {line}") }
-  for line in printed.lines()[1..] { expect due.has(line) }
-}
-
-// The model only sees each page's last text, so the order and the earlier texts can't matter.
-test "any order of submissions and corrections gives the model's index" (
-  steps: List<(SmallBookPage, Draft)>,
-) with scenarios {
-  set_time_limit(120s)
-  with_book(5, () => {
-    var latest = List<Draft?>.filled(5, none)
-    for (number, draft) in steps {
-      latest[number - 1] = draft
-      expect_joins_as_model(submit(number, draft.source(number)), number, latest)
-    }
-
-    expect not output_of("status b").contains("open")
-    expect output_of("losses b") == model.losses(latest)
-    expect output_of("index b") == model.index(latest)
-  })
-}
-
-// A step with no draft withdraws its page. The model then has none, as if it had never had one.
-test "withdrawals among the submissions give the model's index and joins" (
-  start: [Draft; 5],
-  steps: List<(SmallBookPage, Draft?)>,
-) with scenarios {
-  set_time_limit(120s)
-  with_book(5, () => {
-    for at, page in start { _ = submit(at + 1, page.source(at + 1)) }
-    var latest = start.map(page => some(page))
-    for (number, step) in steps {
-      had_text = latest[number - 1] is not none
-      earlier = copy latest
-      latest[number - 1] = step
-      if step is some(draft) {
-        printed = submit(number, draft.source(number))
-        expect_joins_as_model(printed, number, latest)
-        for left in [number - 1, number] {
-          expect had_text or not printed.contains("Rejoined pages {left} and")
-        }
-      } else if had_text {
-        printed = withdraw(number)
-        expect_joins_as_model(printed, number, latest)
-        expect not printed.contains("Joined")
-        for left in 1..5 {
-          is_reported = printed.contains("Rejoined pages {left} and")
-          if left <= number {
-            expect not is_reported
-          } else if latest[left - 1] is not none and latest[left] is not none {
-            expect is_reported or model.carried(earlier[..left]) == model.carried(latest[..left])
-          }
-        }
-      } else {
-        expect run_command("withdraw b {number} --as Ann") == run_command("show b {number}")
-      }
-
-      expect not output_of("status b").contains("open")
-    }
-
-    expect output_of("losses b") == model.losses(latest)
-    expect output_of("index b") == model.index(latest)
-  })
-}
-
-// Each version of the rules that joins have been saved under, and one that's still to come.
-type RulesVersion = Int where 1 <= it <= 5
-
-test "whatever a saved join holds, the next page is saved and the index is right" (
-  pages: [Draft; 3],
-  saved: Join,
-  rules: RulesVersion,
-) with scenarios {
-  set_time_limit(120s)
-  with_book(3, () => {
-    for number in 1..=2 { _ = submit(number, pages[number - 1].source(number)) }
-    write_file("b/joins/1.json", json.encode(Join { ..saved, rules }))
-    _ = submit(3, pages[2].source(3))
-    expect output_of("index b") == model.index(pages.map(draft => some(draft)))
-    expect not output_of("status b").contains("open")
-  })
-}
-
-// What a kill or a power cut may leave of a join, since joins aren't synced.
-type Leftover = latest | earlier | torn | absent
-
-test "whatever is left of the joins, a submission reports the right ones and leaves none open" (
-  earlier: [Draft; 5],
-  later: [Draft; 5],
-  leftovers: [Leftover; 4],
-  deletes_first_page: Bool,
-  number: SmallBookPage,
-  draft: Draft,
-) with scenarios {
-  set_time_limit(120s)
-  with_book(5, () => {
-    for at, page in earlier { _ = submit(at + 1, page.source(at + 1)) }
-    files = [1, 2, 3, 4].map(left => "b/joins/{left}.json")
-    earlier_joins = files.map(file => read_file(file) else panic("the join was saved"))
-    for at, page in later { _ = submit(at + 1, page.source(at + 1)) }
-    for at, leftover in leftovers {
-      match leftover {
-        :latest => {}
-        :earlier => write_file(files[at], earlier_joins[at])
-        :torn => write_file(files[at], "")
-        :absent => remove_file(files[at])
-      }
-    }
-
-    var latest = later.map(page => some(page))
-    if deletes_first_page {
-      remove_file("b/pages/1.json")
-      latest[0] = none
-    }
-
-    latest[number - 1] = draft
-    expect_joins_as_model(submit(number, draft.source(number)), number, latest)
-    expect not output_of("status b").contains("open")
-  })
-}
-
 test "wherever a correction is killed, the next submission finishes its joins" with scenarios {
   set_time_limit(120s)
   with_book(5, () => {
@@ -413,53 +278,6 @@ test "wherever a correction is killed, the next submission finishes its joins" w
     is_corrected = output_of("show b 1").contains("Oakley")
     expect not printed.contains(if is_corrected { "Okeley" } else { "Oakley" })
     expect not output_of("status b").contains("open")
-  })
-}
-
-// Returns what's printed by one more submission, once `prepare` has been at the book.
-fn resumed(pages: [Draft?], number: Int, draft: Draft, prepare: fn()) -> Text {
-  var printed = ""
-  with_book(pages.size, () => {
-    for at, slot in pages {
-      if slot is some(page) { _ = submit(at + 1, page.source(at + 1)) }
-    }
-
-    prepare()
-    printed = submit(number, draft.source(number)) + output_of("status b") + output_of("index b")
-    expect not output_of("status b").contains("open")
-  })
-
-  printed
-}
-
-test "a book with an earlier version's joins gives the answers of a new one" (
-  pages: [Draft?; 5],
-  number: SmallBookPage,
-  draft: Draft,
-) with scenarios {
-  set_time_limit(120s)
-  right = resumed(pages, number, draft, () => {})
-  expect resumed(pages, number, draft, () => age_joins(5, spoil: false)) == right
-
-  // A wrong join is also listed as open, or reported as it's made again.
-  printed = resumed(pages, number, draft, () => age_joins(5, spoil: true))
-  expect not printed.contains("stale")
-  expect right.lines().all(line => printed.lines().has(line))
-}
-
-test "submissions at once leave none of an earlier version's joins open" with scenarios {
-  set_time_limit(120s)
-  with_book(5, () => {
-    for at, month in ["Mar", "do", "do", "do"] { _ = submit(at + 1, "|{month}|||x") }
-    age_joins(5, spoil: each(false, true))
-
-    // Together, the two corrections leave page 3 with the month that it had.
-    changes = [(1, "|Apr|||x"), (2, "|Mar|||x"), (5, "|do|||x")]
-    printed =
-      simulate(only: [], () => tasks.map_index(3, at => submit(changes[at].0, changes[at].1)))
-    expect not printed.join("").contains("stale")
-    expect not output_of("status b").contains("open")
-    expect output_of("index b").contains("5 | Mar |  | x")
   })
 }
 

@@ -1,9 +1,12 @@
 // Books whose joins were saved by earlier versions, under other rules.
 import json
+import tasks
 import server/scenarios { remove_file, write_file }
 import ../carry { Carry }
 import ../join { Join }
-import ./helpers { output_of, submit, with_book }
+import ../model { Draft }
+import ./books { age_joins }
+import ./helpers { SmallBookPage, output_of, submit, with_book }
 
 type SavedJoin = current | absent | older(carried: [Text; 4], rules: Int) | verbatim(Text)
 
@@ -35,6 +38,22 @@ fn expect_goes_no_further(book: MisjoinedBook, page_4: Str, joins: [Str], entrie
     expect output_of("index b").starts_with("{entries.join("\n")}\n")
     expect not output_of("status b").contains("open")
   })
+}
+
+// Returns what's printed by one more submission, once `prepare` has been at the book.
+fn resumed(pages: [Draft?], number: Int, draft: Draft, prepare: fn()) -> Text {
+  var printed = ""
+  with_book(pages.size, () => {
+    for at, slot in pages {
+      if slot is some(page) { _ = submit(at + 1, page.source(at + 1)) }
+    }
+
+    prepare()
+    printed = submit(number, draft.source(number)) + output_of("status b") + output_of("index b")
+    expect not output_of("status b").contains("open")
+  })
+
+  printed
 }
 
 test "a date that an earlier version ran together in a saved join goes no further" with scenarios {
@@ -125,4 +144,35 @@ test "a ditto mark that a saved join missed for an invisible character goes no f
     joins: ["Joined pages 3 and 4, carrying 9 Mar 1742 | Oakley"],
     entries: ["1 | 7 Mar 1742 | Oakley | Mary", "2 | 8 Mar 1742 | Oakley | John"],
   )
+}
+
+test "a book with an earlier version's joins gives the answers of a new one" (
+  pages: [Draft?; 5],
+  number: SmallBookPage,
+  draft: Draft,
+) with scenarios {
+  set_time_limit(120s)
+  right = resumed(pages, number, draft, () => {})
+  expect resumed(pages, number, draft, () => age_joins(5, spoil: false)) == right
+
+  // A wrong join is also listed as open, or reported as it's made again.
+  printed = resumed(pages, number, draft, () => age_joins(5, spoil: true))
+  expect not printed.contains("stale")
+  expect right.lines().all(line => printed.lines().has(line))
+}
+
+test "submissions at once leave none of an earlier version's joins open" with scenarios {
+  set_time_limit(120s)
+  with_book(5, () => {
+    for at, month in ["Mar", "do", "do", "do"] { _ = submit(at + 1, "|{month}|||x") }
+    age_joins(5, spoil: each(false, true))
+
+    // Together, the two corrections leave page 3 with the month that it had.
+    changes = [(1, "|Apr|||x"), (2, "|Mar|||x"), (5, "|do|||x")]
+    printed =
+      simulate(only: [], () => tasks.map_index(3, at => submit(changes[at].0, changes[at].1)))
+    expect not printed.join("").contains("stale")
+    expect not output_of("status b").contains("open")
+    expect output_of("index b").contains("5 | Mar |  | x")
+  })
 }
