@@ -1,9 +1,8 @@
 // These tests run the real main on a simulated machine.
-import sim
 import tasks
-import server/scenarios {
-  CommandResult, check_all_or_nothing, check_concurrent, read_file, run_command, start_command,
-  write_file,
+import server/scenarios { CommandResult, check_concurrent, run_command, start_command, write_file }
+import ./scenes/books {
+  expect_first_submission, final_index, submissions, with_busy_book, with_wrong_page, withdrawal,
 }
 import ./scenes/helpers {
   claim_page, failure, output_of, pause_at_each_file_operation, replacement_warning, submit,
@@ -29,36 +28,6 @@ test "a wrong book, page or name is refused" with scenarios {
     }
 
     expect run_command("--help").stdout.contains("usage")
-  })
-}
-
-// Page 1's place has been corrected by a command that was killed once it had made the first join.
-fn with_killed_correction(scene: fn()) {
-  with_book(4, () => {
-    for at, place in ["Okeley", "do", "do"] { _ = submit(at + 1, "9|Mar|1742|{place}|x") }
-    unreached = read_file("b/joins/2.json") else panic("the join was saved")
-    _ = submit(1, "9|Mar|1742|Oakley|x")
-    write_file("b/joins/2.json", unreached)
-    scene()
-  })
-}
-
-test "running a killed correction again finishes its joins" with scenarios {
-  with_killed_correction(() => {
-    expect output_of("submit b 1 --as Ann", input: "9|Mar|1742|Oakley|x")
-      == "Page 1 is saved.\nRejoined pages 2 and 3, carrying 9 Mar 1742 | Oakley\n"
-    expect not output_of("status b").contains("open")
-  })
-}
-
-test "the next volunteer isn't told a place that a killed correction replaced" with scenarios {
-  with_killed_correction(() => {
-    expect submit(4, "do|do|do|do|x") == """
-      Page 4 is saved.
-      Rejoined pages 2 and 3, carrying 9 Mar 1742 | Oakley
-      Joined pages 3 and 4, carrying 9 Mar 1742 | Oakley
-
-      """
   })
 }
 
@@ -105,39 +74,6 @@ test "a claim warns of a text that was submitted as it looked" with scenarios {
   })
 }
 
-// Ann holds page 2, Bob holds page 3, and Cy is correcting page 1. Page 4 is finished. One entry
-// runs from page 1 to page 3, and the place on page 4 comes from page 1.
-fn with_busy_book(scene: fn()) {
-  with_book(4, () => {
-    _ = submit(1, "7|Mar|1742|Okeley|John ->")
-    _ = submit(4, "9|do|do|do|Mary")
-    for (number, name, source) in [
-      (1, "Cy", "7|Mar|1742|Oakley|John ->"),
-      (2, "Ann", "->||||son of ->"),
-      (3, "Bob", "->||||William"),
-    ] {
-      claim_page(number, name)
-      write_file("page{number}", source)
-    }
-
-    scene()
-  })
-}
-
-const submissions: List<Text> = [
-  "submit b 1 page1 --as Cy",
-  "submit b 2 page2 --as Ann",
-  "submit b 3 page3 --as Bob",
-]
-
-const final_index = """
-  1-3 | 7 Mar 1742 | Oakley | John son of William
-  4 | 9 Mar 1742 | Oakley | Mary
-
-  2 finished, 0 unfinished. No pages missing.
-
-  """
-
 // The status comes first, since the index would finish a join that the others had left open.
 fn expect_all_joined() {
   expect not output_of("status b").contains("open")
@@ -165,16 +101,6 @@ test "two submissions and a correction at once leave no join open" with scenario
   with_busy_book(() => {
     _ = simulate(only: [], () => tasks.map_index(3, at => output_of(submissions[at])))
     expect_all_joined()
-  })
-}
-
-test "whatever fails during three submissions, sending them again finishes the book"
-    with scenarios {
-  set_time_limit(120s)
-  with_busy_book(() => {
-    _ = simulate(() => tasks.map_index(3, at => run_command(submissions[at])))
-    for arguments in submissions { _ = output_of(arguments) }
-    expect output_of("index b") == final_index
   })
 }
 
@@ -250,49 +176,6 @@ test "a submission and a forced release act as if one came after the other" with
   })
 }
 
-test "whatever fails, a command happens completely or not at all" with scenarios {
-  set_time_limit(120s)
-  with_busy_book(() => {
-    _ = output_of(submissions[2])
-    command = each(submissions[1][..], "claim b 4 --as Dot", "release b 2 --as Ann")
-    check_all_or_nothing(command, reads: ["index b", "status b"])
-  })
-}
-
-test "wherever a correction is killed, the next submission finishes its joins" with scenarios {
-  set_time_limit(120s)
-  with_book(5, () => {
-    for at, place in ["Okeley", "do", "do", "do"] { _ = submit(at + 1, "|||{place}|x") }
-    write_file("page1", "|||Oakley|x")
-    write_file("page5", "|||do|x")
-    for number in [1, 5] { claim_page(number, "Ann") }
-
-    _ = pause_at_each_file_operation(
-      () => run_command("submit b 1 page1 --as Ann"),
-      caller => sim.kill(caller),
-      limit: 200,
-    )
-
-    next = each(1, 5)
-    printed = output_of("submit b {next} page{next} --as Ann")
-    is_corrected = output_of("show b 1").contains("Oakley")
-    expect not printed.contains(if is_corrected { "Okeley" } else { "Oakley" })
-    expect not output_of("status b").contains("open")
-  })
-}
-
-// Ann's page 2 gives its place to pages 3 and 4. Bob holds page 1, and Cy is correcting page 3.
-fn with_wrong_page(scene: fn()) {
-  with_book(5, () => {
-    for at, place in ["Ashby", "do", "do", "do"] { _ = submit(at + 2, "|||{place}|x") }
-    write_file("page", "|Mar||do|y")
-    for (number, name) in [(1, "Bob"), (3, "Cy")] { claim_page(number, name) }
-    scene()
-  })
-}
-
-const withdrawal = "withdraw b 2 --as Ann"
-
 test "a withdrawal and another command act as if one came after the other" with scenarios {
   set_time_limit(120s)
   with_wrong_page(() => {
@@ -318,43 +201,6 @@ test "submissions beside a withdrawal leave none of its page's joins behind" wit
     _ = simulate(only: [], () => tasks.map_index(3, at => output_of(commands[at])))
     expect not output_of("status b").contains("open")
     expect not expect_first_submission().contains("open")
-  })
-}
-
-// Pages 1 and 3 are finished, and page 2 is free. Returns the status after its submission, where a
-// later power cut may have left joins open, since they aren't synced.
-fn expect_first_submission() -> Text {
-  printed = submit(2, "|||Ashby|x")
-  for left in [1, 2] { expect printed.contains("\nJoined pages {left} and") }
-  status = output_of("status b")
-  expect status.contains("Page 2: revision 1 by Ann\n")
-  expect output_of("index b").contains("5 |  | Ashby | x\n")
-  status
-}
-
-test "whatever fails, a withdrawal happens completely or not at all" with scenarios {
-  set_time_limit(120s)
-  with_wrong_page(() => {
-    _ = output_of("submit b 1 page --as Bob")
-    check_all_or_nothing(withdrawal, reads: ["index b", "status b"])
-  })
-}
-
-test "whatever fails during a withdrawal, the page's next submission is a first one"
-    with scenarios {
-  set_time_limit(120s)
-  with_wrong_page(() => {
-    _ = output_of("submit b 1 page --as Bob")
-    result = simulate(() => run_command(withdrawal))
-
-    // A power cut may still undo a withdrawal that failed. A claim syncs the page as it stands.
-    claim_page(2, "Ann")
-    if run_command("show b 2").exit_code == 0 {
-      expect result.exit_code != 0
-      _ = output_of(withdrawal)
-    }
-
-    _ = expect_first_submission()
   })
 }
 
