@@ -215,6 +215,33 @@ test "what no missing page could mend is listed too" {
     """
 }
 
+test "a late year, a loss in columns, an unlisted mark and a forgotten arrow all get through" {
+  expect index_of([
+    "29 | Dec | \" | Oakley | Tom Hart\n30 | \" | 1742 | \" | Mary Reed\n31 | \" | | \" | John ->",
+    """
+      -> | Jan | 1743 | | Smith
+      lost | | | | corner torn
+      8 | " | " | “” | Ann Cole
+      9 | Sep= | " | Nether | John Wil=
+      """,
+    "-> | tember | | Stowey | liam\n10 | \" | \" | \" | Eve Hale",
+  ]) == """
+    1 | 30 Dec 1742 | Oakley | Mary Reed
+    1-2 | 31 Dec 1743 | Oakley | John Smith
+    2 | lost |  | corner torn
+    2 | 8 Jan 1743 | “” | Ann Cole
+    2 | 9 Sep= 1743 | Nether | John Wil=
+    3 | 10 tember 1743 | Stowey | Eve Hale
+
+    Unfinished:
+    1 | 29 Dec ? | Oakley | Tom Hart | no year above its ditto mark
+    3 | tember | Stowey | -> liam | no earlier page has its beginning
+
+    6 finished, 2 unfinished. No pages missing.
+
+    """
+}
+
 test "a question mark that a volunteer types is a value like any other" {
   expect index_of(["?|Mar|||a", "do|do|||b"])
     .starts_with("1 | ? Mar |  | a\n2 | ? Mar |  | b\n\n2 ")

@@ -312,6 +312,14 @@ test "a mistake is reported with its line" {
   expect parse("||||a\n#\u{1b}[2J") fails Invalid { line_number: 2, mistake: :unsafe_to_print }
 }
 
+test "of several mistakes, one in a comment or a character is reported first, and then in order" {
+  expect parse("a\n#1||||b\n\u{1b}") fails Invalid { line_number: 2, mistake: :hidden_entry }
+  expect parse("a\n\u{1b}\n#1||||b") fails Invalid { line_number: 2, mistake: :unsafe_to_print }
+  expect parse("|||Little do|a\nb") fails Invalid { line_number: 1, mistake: :partial_ditto }
+  expect parse("→|a") fails Invalid { line_number: 1, mistake: :mistyped_arrow }
+  expect parse("Mar do|||d\u{ad}o|a") fails Invalid { line_number: 1, mistake: :hidden_ditto }
+}
+
 test "only the one word lost marks a loss, and a blank page has none" {
   pad = each(Padding.all).text
   expect parse("# Torn out.\n{pad}lost{pad}\r\nlost", is_saved: each(false, true)) == [:loss, :loss]

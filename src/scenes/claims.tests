@@ -1,5 +1,6 @@
 // Who holds a page, and who may submit it.
 import server/scenarios { CommandResult, run_command, write_file }
+import ../join { Join }
 import ./helpers {
   claim_page, failure, first_page, output_of, replacement_warning, save_page, second_page, submit,
   with_book, withdraw,
@@ -105,5 +106,24 @@ test "a page that's being corrected keeps its old text in the index" with scenar
 
     _ = output_of("release b 1 --as Bob")
     expect output_of("index b") == during
+  })
+}
+
+test "the status shows a correction, an open join and a page that was freed by force"
+    with scenarios {
+  with_book(5, () => {
+    save_page(1, "7 | Mar | 1742 | Oakley | Mary Reed\n")
+    save_page(2, "8 | \" | \" | \" | John Cole\n")
+    for (number, name) in [(2, "Bob"), (4, "Cy")] { claim_page(number, name) }
+
+    expect run_command("withdraw b 2 --as Ann") == failure(1, "that page is claimed by Bob")
+    expect output_of("release b 4 --as Ann --force") == "Page 4 is released.\n"
+    expect output_of("status b") == """
+      Page 1: revision 1 by Ann
+      Page 2: revision 1 by Ann, claimed by Bob
+      Join 1-2: open
+      Free pages: 3-5
+
+      """
   })
 }

@@ -3,7 +3,7 @@ import json
 import server/scenarios { main_host, read_file, remove_file, run_command, write_file }
 import ../join { Join }
 import ./helpers {
-  claim_page, failure, first_page, output_of, save_page, second_page, submit, with_book,
+  claim_page, failure, first_page, output_of, save_page, second_page, submit, with_book, withdraw,
 }
 
 type Obstacle = denial | folder
@@ -150,5 +150,24 @@ test "whatever is in the way of a join's files, the index is the same" with scen
     expect (index.exit_code, index.stdout) == (0, right_index)
     expect output_of("status b").starts_with("Page 1: revision 1 by Ann\n")
     expect output_of("losses b") == "No losses.\n"
+  })
+}
+
+test "a page whose file is sound but whose text won't parse can be corrected or withdrawn"
+    with scenarios {
+  with_book(2, () => {
+    save_page(1, "7 | Mar | 1742 | Oakley Mary Reed\n")
+    save_page(2, "8 | \" | \" | \" | John Cole\n")
+    expect run_command("index b")
+      == failure(3, "b/pages/1.json is damaged: expected day | month | year | place | entry")
+    expect output_of("show b 1") == "7 | Mar | 1742 | Oakley Mary Reed\n"
+
+    if each(false, true) {
+      expect withdraw(1) == "Page 1 is withdrawn.\n"
+      expect output_of("index b").ends_with("0 finished, 1 unfinished. Pages missing: 1.\n")
+    } else {
+      _ = submit(1, "7 | Mar | 1742 | Oakley | Mary Reed\n")
+      expect output_of("index b").ends_with("2 finished, 0 unfinished. No pages missing.\n")
+    }
   })
 }

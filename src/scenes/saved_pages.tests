@@ -87,3 +87,26 @@ test "saved pages keep their mistyped arrows, and the lines that would now be re
       """
   })
 }
+
+test "a saved page's invisible characters are kept only where ignoring them would lose an entry"
+    with scenarios {
+  with_book(2, () => {
+    save_page(1, """
+      7 | Mar | 1742 | Oakley | Mary Reed
+      \u{200b}#1 | Apr | 1742 | Ashby | Eve Hale
+      8 | "\u{200b} | " | Little do\u{200b} | John Cole
+      """)
+    save_page(2, "\u{200b}# day|month|year|place|entry\n")
+    expect output_of("index b") == """
+      1 | 7 Mar 1742 | Oakley | Mary Reed
+      1 | \u{200b}#1 Apr 1742 | Ashby | Eve Hale
+      2 | \u{200b}# day month year | place | entry
+
+      Unfinished:
+      1 | 8 Apr 1742 | Little do | John Cole | its place is partly a ditto mark
+
+      3 finished, 1 unfinished. No pages missing.
+
+      """
+  })
+}
