@@ -142,7 +142,7 @@ pub fn Book.submit(self, number: PageNumber, name: Name, source: Str) -> List<St
     any io.Folder.save(_, file, _, _, durable) returned _ { file == page_file(number) and durable }
   }
 
-  _ = transcription.parse(source)
+  _ = transcription.parse_new(source)
   _shared = @lock("book", shared: true)
   @change_page(number, (edit page) => {
     if not page.can_be_revised() {
@@ -254,7 +254,7 @@ fn Book.page(self, number: PageNumber) -> Page {
 
 fn Book.finished_page(self, number: PageNumber) -> FinishedPage? {
   submission = try @page(number).submission
-  items = transcription.parse(submission.source, is_saved: true) catch e {
+  items = transcription.parse_saved(submission.source) catch e {
     fail Damaged { file: @folder.name_of(page_file(number)), reason: e.mistake.message }
   }
 

@@ -4,7 +4,7 @@ import ./transcription
 fn read_from(first: PageNumber, sources: [Str]) -> List<Entry> {
   var carry = Carry.fresh(first), entries = List<Entry>()
   for at, source in sources {
-    carry.read_page(first + at, transcription.parse(source), edit entries)
+    carry.read_page(first + at, transcription.parse_new(source), edit entries)
   }
 
   entries

@@ -1,7 +1,7 @@
 import ./transcription
 
 fn finished(number: PageNumber, source: Str, revision: Int = 1) -> FinishedPage {
-  FinishedPage { number, revision, items: transcription.parse(source) }
+  FinishedPage { number, revision, items: transcription.parse_new(source) }
 }
 
 // Page 4 has its own place, so nothing before it reaches page 5.

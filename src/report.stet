@@ -5,7 +5,7 @@ import ./losses { Side, Stretch }
 import ./page { Page }
 import ./rules { joined }
 import ./spacing
-import ./transcription { Column, column_count, date_column_count, is_partly_ditto }
+import ./transcription { Column, column_count, date_column_count, begins_or_ends_with_do }
 
 spec fn is_complete(entry: Entry) -> Bool {
   entry.beginning is :found
@@ -15,7 +15,7 @@ spec fn is_complete(entry: Entry) -> Bool {
 
 spec fn is_finished(entry: Entry) -> Bool {
   is_complete(entry)
-    and not (entry.values[Int(Column.place)] is :known(place) and is_partly_ditto(place))
+    and not (entry.values[Int(Column.place)] is :known(place) and begins_or_ends_with_do(place))
 }
 
 // It lacks nothing, or only what's lost.
@@ -250,7 +250,7 @@ fn lacks(entry: Entry) -> List<Lack> {
 
   if found.is_empty()
       and entry.values[Int(Column.place)] is :known(place)
-      and is_partly_ditto(place) {
+      and begins_or_ends_with_do(place) {
     found.push(:whole_place)
   }
 

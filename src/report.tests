@@ -9,11 +9,8 @@ fn pages_of(sources: [Str], is_saved: Bool = false) -> List<FinishedPage> {
   var pages = List<FinishedPage>()
   for at, source in sources {
     if source.is_empty() { continue }
-    pages.push(FinishedPage {
-      number: at + 1,
-      revision: 1,
-      items: transcription.parse(source, is_saved),
-    })
+    items = transcription.parse_as(source, is_saved)
+    pages.push(FinishedPage { number: at + 1, revision: 1, items })
   }
 
   pages

@@ -8,9 +8,13 @@ const sample = """
   9 | " | do. | | John, son of ->
   """
 
+pub fn parse_as(source: Str, is_saved: Bool) -> List<Item> {
+  if is_saved { parse_saved(source) } else { parse_new(source) }
+}
+
 // Parses a page that has no losses.
 fn parse_lines(source: Str, is_saved: Bool = false) -> List<Line> {
-  parse(source, is_saved)
+  parse_as(source, is_saved)
     .map(item => if item is :line(line) { line } else { panic("it has a loss") })
 }
 
@@ -26,7 +30,8 @@ test "a page is read line by line" {
 }
 
 test "a byte-order mark, tabs and CR LF make no difference" {
-  expect parse("\u{feff}" + sample.replace("\n", "\r\n").replace(" | ", "\t|\t")) == parse(sample)
+  expect parse_new("\u{feff}" + sample.replace("\n", "\r\n").replace(" | ", "\t|\t"))
+    == parse_new(sample)
 }
 
 test "each way to write a ditto mark" {
@@ -56,7 +61,7 @@ test "nothing but the README's list counts as a ditto mark" {
 }
 
 expect parse_cell("Vila do Conde") == :written("Vila do Conde")
-expect parse("# Nothing here.\nblank\n") == []
+expect parse_new("# Nothing here.\nblank\n") == []
 
 test "one line can be the middle of an entry" {
   expect parse_lines("-> | | | | ->")
@@ -123,7 +128,7 @@ test "a page reads back as it was typed" (
 
 // Returns the number of the line that a new page is refused for, if it is.
 fn refused_line(source: Str) -> Int? {
-  _ = parse(source) catch e { return e.line_number }
+  _ = parse_new(source) catch e { return e.line_number }
   none
 }
 
@@ -134,7 +139,7 @@ test "whatever an entry begins with, it's read or refused, and never dropped" (
 ) {
   for start in ["{first}", "#", "##", "->#", "#->"] {
     source = "{padding.text}{start}{rest.text}|Mar|1742|Ashby|Mary\n||||John"
-    expect refused_line(source) == 1 or parse(source).size == 2
+    expect refused_line(source) == 1 or parse_new(source).size == 2
   }
 }
 
@@ -144,11 +149,11 @@ test "a comment with four bars needs a space after its #, unless its page is alr
   rest = each("blank", "||||a")
   (source, line_number) = each(("{comment}\n{rest}", 1), ("{rest}\r\n\r\n{comment}", 3))
 
-  expect parse(source, is_saved: true) == parse(rest)
+  expect parse_saved(source) == parse_new(rest)
   if gap.is_empty() and bars >= 4 {
     expect refused_line(source) == line_number
   } else {
-    expect parse(source) == parse(rest)
+    expect parse_new(source) == parse_new(rest)
   }
 }
 
@@ -194,7 +199,7 @@ table Shape | text: Str {
 type Outcome = items(List<Item>) | refused(Invalid)
 
 fn outcome(source: Str, is_saved: Bool = false) -> Outcome {
-  items = parse(source, is_saved) catch e { return :refused(e) }
+  items = parse_as(source, is_saved) catch e { return :refused(e) }
   :items(items)
 }
 
@@ -214,7 +219,7 @@ test "invisible characters make no difference to a new page wherever spaces make
     }
 
     expect outcome(source) == outcome(pieces.join(""))
-    if outcome(source) is :items(items) { expect parse(source, is_saved: true) == items }
+    if outcome(source) is :items(items) { expect parse_saved(source) == items }
   }
 }
 
@@ -269,7 +274,7 @@ test "whatever page an earlier version saved still reads, and loses only comment
     for b in paddings {
       earlier = "{padded(first, a)}\n{padded(second, b)}"
       :items(before) = outcome(earlier, is_saved: true) else continue
-      now = parse(earlier.replace(stand_in, "\u{200b}"), is_saved: true)
+      now = parse_saved(earlier.replace(stand_in, "\u{200b}"))
       comments = earlier.count("{stand_in}# ")
       expect now.size == if comments == before.size { before.size } else { before.size - comments }
     }
@@ -300,36 +305,37 @@ test "a saved line that ignoring them would refuse reads as before, but the othe
 }
 
 test "a mistake is reported with its line" {
-  expect parse(each("", "\n", "# Later")) fails Invalid { line_number: 1, mistake: :no_entries }
-  expect parse("blank\n||||a") fails Invalid { line_number: 1, mistake: :not_blank }
-  expect parse("||||a\nblank") fails Invalid { line_number: 2, mistake: :not_blank }
-  expect parse("#\n|||a") fails Invalid { line_number: 2, mistake: :column_count }
-  expect parse("|||||a") fails Invalid { line_number: 1, mistake: :column_count }
-  expect parse("7|Mar|1742|Oakley|") fails Invalid { line_number: 1, mistake: :no_text }
-  expect parse("|||Little do.|a") fails Invalid { line_number: 1, mistake: :partial_ditto }
-  expect parse("||||a\n->||||b") fails Invalid { line_number: 2, mistake: :late_arrow }
-  expect parse("||||a->\n||||b") fails Invalid { line_number: 1, mistake: :early_arrow }
-  expect parse("||||a\n#\u{1b}[2J") fails Invalid { line_number: 2, mistake: :unsafe_to_print }
+  expect parse_new(each("", "\n", "# Later")) fails Invalid { line_number: 1, mistake: :no_entries }
+  expect parse_new("blank\n||||a") fails Invalid { line_number: 1, mistake: :not_blank }
+  expect parse_new("||||a\nblank") fails Invalid { line_number: 2, mistake: :not_blank }
+  expect parse_new("#\n|||a") fails Invalid { line_number: 2, mistake: :column_count }
+  expect parse_new("|||||a") fails Invalid { line_number: 1, mistake: :column_count }
+  expect parse_new("7|Mar|1742|Oakley|") fails Invalid { line_number: 1, mistake: :no_text }
+  expect parse_new("|||Little do.|a") fails Invalid { line_number: 1, mistake: :partial_ditto }
+  expect parse_new("||||a\n->||||b") fails Invalid { line_number: 2, mistake: :late_arrow }
+  expect parse_new("||||a->\n||||b") fails Invalid { line_number: 1, mistake: :early_arrow }
+  expect parse_new("||||a\n#\u{1b}[2J") fails Invalid { line_number: 2, mistake: :unsafe_to_print }
 }
 
 test "of several mistakes, one in a comment or a character is reported first, and then in order" {
-  expect parse("a\n#1||||b\n\u{1b}") fails Invalid { line_number: 2, mistake: :hidden_entry }
-  expect parse("a\n\u{1b}\n#1||||b") fails Invalid { line_number: 2, mistake: :unsafe_to_print }
-  expect parse("|||Little do|a\nb") fails Invalid { line_number: 1, mistake: :partial_ditto }
-  expect parse("→|a") fails Invalid { line_number: 1, mistake: :mistyped_arrow }
-  expect parse("Mar do|||d\u{ad}o|a") fails Invalid { line_number: 1, mistake: :hidden_ditto }
+  expect parse_new("a\n#1||||b\n\u{1b}") fails Invalid { line_number: 2, mistake: :hidden_entry }
+  expect parse_new("a\n\u{1b}\n#1||||b") fails Invalid { line_number: 2, mistake: :unsafe_to_print }
+  expect parse_new("|||Little do|a\nb") fails Invalid { line_number: 1, mistake: :partial_ditto }
+  expect parse_new("→|a") fails Invalid { line_number: 1, mistake: :mistyped_arrow }
+  expect parse_new("Mar do|||d\u{ad}o|a") fails Invalid { line_number: 1, mistake: :hidden_ditto }
 }
 
 test "only the one word lost marks a loss, and a blank page has none" {
   pad = each(Padding.all).text
-  expect parse("# Torn out.\n{pad}lost{pad}\r\nlost", is_saved: each(false, true)) == [:loss, :loss]
-  expect parse(each("Lost", "lost.", "lost leaf", "-> lost", "lost ->")) fails Invalid {
+  expect parse_as("# Torn out.\n{pad}lost{pad}\r\nlost", is_saved: each(false, true))
+    == [:loss, :loss]
+  expect parse_new(each("Lost", "lost.", "lost leaf", "-> lost", "lost ->")) fails Invalid {
     line_number: 1,
     mistake: :column_count,
   }
 
-  expect parse("blank\nlost") fails Invalid { line_number: 1, mistake: :not_blank }
-  expect parse("lost\nblank") fails Invalid { line_number: 2, mistake: :not_blank }
+  expect parse_new("blank\nlost") fails Invalid { line_number: 1, mistake: :not_blank }
+  expect parse_new("lost\nblank") fails Invalid { line_number: 2, mistake: :not_blank }
 }
 
 table TypedRow | text: Str {
@@ -345,9 +351,9 @@ test "a page is refused just when an arrow points at another entry on it" {
   typed = rows.map(row => row.text).join("\n")
   source = typed.replace("\n", each("\n", "\n\n# A strip survives.\n"))
   if ["->\n|", "->\n->", "a\n->"].any(pair => typed.contains(pair)) {
-    expect parse(source) fails Invalid { mistake: :late_arrow | :early_arrow, .. }
+    expect parse_new(source) fails Invalid { mistake: :late_arrow | :early_arrow, .. }
   } else {
-    expect parse(source).map(item => item is :loss) == rows.map(row => row is :loss)
+    expect parse_new(source).map(item => item is :loss) == rows.map(row => row is :loss)
   }
 }
 
@@ -372,9 +378,9 @@ test "a new page takes an arrow only as -> at an end of its line, or in the midd
     expect refused_line(source) == 2
     expect outcome(source) is :refused(e) and e.mistake.message.contains("type ->")
   } else if has_no_text {
-    expect parse(source) fails Invalid { line_number: 2, mistake: :no_text }
+    expect parse_new(source) fails Invalid { line_number: 2, mistake: :no_text }
   } else {
-    expect parse(source) == parse(source, is_saved: true)
+    expect parse_new(source) == parse_saved(source)
   }
 
   if not has_no_text {
@@ -389,7 +395,7 @@ test "no ditto mark is taken for the first or last word of a value" {
   var cells = List<Text>.filled(column_count, "")
   cells[each(0..column_count)] =
     each("Little{space}{mark}", "{mark.upper_ascii()}{space}Magna", "{mark}{space}{mark}")
-  expect parse("{cells.join("|")}|a") fails Invalid { line_number: 1, mistake: :partial_ditto }
+  expect parse_new("{cells.join("|")}|a") fails Invalid { line_number: 1, mistake: :partial_ditto }
 }
 
 test "a page may break on either side of the do in a place's name" {
@@ -397,7 +403,7 @@ test "a page may break on either side of the do in a place's name" {
   expect parse_lines("->|||do Conde|a")[0].cells[3] == :written("do Conde")
 
   // Here the break is on the wrong side, or in a date, or beside another mark.
-  expect parse(
+  expect parse_new(
     each("->|||Little do|a", "|||do Magna|->", "|Mar do|||->", "|||Little do.|->")
   ) fails Invalid { line_number: 1, mistake: :partial_ditto }
 }
@@ -408,6 +414,6 @@ test "damaged text is read or refused, without a panic or a hang" (position: u16
   if new_byte is some(byte) { input[at] = byte } else { input.truncate(at) }
   _ = tasks.isolated(
     limits: tasks.Limits { cpu: :total(1s), memory: 1 << 28 },
-    () => parse(input.utf8_lossy()).size catch _ { 0 },
+    () => parse_new(input.utf8_lossy()).size catch _ { 0 },
   )
 }
