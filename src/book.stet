@@ -13,12 +13,13 @@ import file_details
 import io
 import json { Json }
 import unix { ProcessControl }
-import ./carry { Carry, Entry, PageNumber }
+import ./carry { Entry, PageNumber }
 import ./index
 import ./join { FinishedPage, Join }
 import ./losses { Stretch }
 import ./page { Name, Page, Refusal }
 import ./rules { is_index_of }
+import ./stitching { JoinsLeftOpen, Stitch }
 import ./transcription
 
 data Description { page_count: PageNumber }
@@ -36,12 +37,8 @@ pub type Problem =
   | no_free_page
 
 pub data Damaged { file: Text, reason: Text }
-pub data JoinsLeftOpen { cause: Text }
 
 pub fn Damaged.message(self) -> Text { "{@file} is damaged: {@reason}" }
-
-// A join that this process made.
-pub data Stitch { join: Join, right: FinishedPage, replaced: Join? }
 
 // The book at one instant. `pages` has those that have ever been claimed, in order.
 pub data Survey { pages: List<(PageNumber, Page)>, open_joins: List<PageNumber> }
@@ -152,7 +149,7 @@ pub fn Book.submit(self, number: PageNumber, name: Name, source: Str) -> List<St
     page.submit(name, source)
   })
 
-  @finish_joins(number)
+  stitching.update_after_change(self, number)
 }
 
 // This has the book to itself, so nobody who has read the page can save a join for it afterward.
@@ -183,7 +180,7 @@ pub fn Book.withdraw(self, number: PageNumber, name: Name) -> List<Stitch> {
     @folder.remove(join_file(number))
   })
 
-  if number == @page_count { [] } else { @finish_joins(number + 1) }
+  if number == @page_count { [] } else { stitching.update_after_change(self, number + 1) }
 }
 
 pub fn Book.source(self, number: PageNumber) -> Text {
@@ -207,12 +204,7 @@ pub fn Book.entries(self) -> (List<Entry>, List<PageNumber>, List<PageNumber>) {
 
   _alone = @lock("book")
   pages = @finished_pages()
-  for left in join.open_joins(pages, @saved_joins(pages)) {
-    _ = @stitch(left) catch io.Error(e) {
-      Log.line("stitch: the index is right, but a join is still open: {e}")
-      break
-    }
-  }
+  stitching.update_all_open(self, pages)
 
   (
     index.entries(pages, @page_count),
@@ -234,12 +226,12 @@ pub fn Book.survey(self) -> Survey {
   finished = @finished_pages()
   Survey {
     pages: @saved_numbers().map(number => (number, @page(number))),
-    open_joins: join.open_joins(finished, @saved_joins(finished)),
+    open_joins: stitching.open_joins(self, finished),
   }
 }
 
 fn Book.finished_pages(self) -> List<FinishedPage> {
-  claim Book.saved_join never called
+  claim Book.read_join never called
 
   @saved_numbers().filter_map(number => @finished_page(number))
 }
@@ -248,11 +240,11 @@ fn Book.check_number(self, number: PageNumber) {
   if number > @page_count { fail Problem.no_such_page(@page_count) }
 }
 
-fn Book.page(self, number: PageNumber) -> Page {
+pub fn Book.page(self, number: PageNumber) -> Page {
   read_json<Page>(@folder, page_file(number)) else Page.new()
 }
 
-fn Book.finished_page(self, number: PageNumber) -> FinishedPage? {
+pub fn Book.finished_page(self, number: PageNumber) -> FinishedPage? {
   submission = try @page(number).submission
   items = transcription.parse_saved(submission.source) catch e {
     fail Damaged { file: @folder.name_of(page_file(number)), reason: e.mistake.message }
@@ -272,114 +264,11 @@ fn Book.change_page<E>(self, number: PageNumber, change: fn(edit Page) fails E) 
   @folder.save(page_file(number), file_text(page))
 }
 
-// For after a page has been changed, when a failure mustn't be taken to mean that it wasn't.
-fn Book.finish_joins(self, number: PageNumber) -> List<Stitch> {
-  @stitch_around(number) catch failure {
-    fail JoinsLeftOpen {
-      cause: match failure {
-        io.Error(e) => e.unquoted()
-        Damaged(damage) => damage.message()
-      },
-    }
-  }
-}
+pub fn Book.read_join(self, left: PageNumber) -> Join? { read_json<Join>(@folder, join_file(left)) }
 
-// Makes the joins on both sides of a page, and any that are open in its run of finished pages, as a
-// killed command leaves them. From each it goes on until what's carried stops changing. They're
-// made in book order, so nothing is carried from one that's out of date.
-fn Book.stitch_around(self, number: PageNumber) -> List<Stitch> {
-  run = @run_around(number)
-  saved = @saved_joins(run)
-
-  // Nothing is carried from a join with older rules, so it can wait until it's reached.
-  var starts = join.open_joins(run, saved)
-  starts.retain(left => saved.get(left)?.has_current_rules() else true)
-  if number > 1 { starts.push(number - 1) }
-  starts.push(number)
-
-  var made = List<Stitch>(), reached = 0
-  for start in starts.sorted() {
-    if start <= reached { continue }
-    for left in start..@page_count {
-      reached = left
-      made.push(@stitch(left) else break)
-    }
-  }
-
-  // A join from older rules is always saved again, but that's only news if it was wrong.
-  made.filter(stitch => not stitch.join.agrees_with(stitch.replaced))
-}
-
-// Returns the finished pages from the missing one before this page to the missing one after it.
-fn Book.run_around(self, number: PageNumber) -> List<FinishedPage> {
-  var run = List<FinishedPage>()
-  for earlier in reverse 1..number { run.push(@finished_page(earlier) else break) }
-  run.reverse()
-  for later in number..=@page_count { run.push(@finished_page(later) else break) }
-  run
-}
-
-// Claims the join after this page and brings it up to date. Returns none if there was nothing to
-// do. Everything is read under the join's lock, and whoever changes any of it comes here afterward,
-// so the last to save a join has seen the latest of everything.
-fn Book.stitch(self, number: PageNumber) -> Stitch? {
-  _lock = @lock("join-{number}")
-  left = try @finished_page(number)
-  right = try @finished_page(number + 1)
-  due = join.between(@arriving_at(number), left, right)
-  saved = @readable_join(number)
-  if saved == due { return none }
-
-  // A join can be made again from the pages, so it isn't worth a sync.
-  @folder.save(join_file(number), file_text(due), durable: false)
-  Stitch { join: due, right, replaced: saved }
-}
-
-fn Book.arriving_at(self, number: PageNumber) -> Carry {
-  if number > 1
-      and @page(number - 1).submission is not none
-      and @saved_join(number - 1) is some(saved) {
-    return if saved.has_current_rules() { saved.carried } else { @reread_before(number) }
-  }
-
-  Carry.fresh(number)
-}
-
-// Works out what's carried to a page from the pages before it, going back to a missing one or to a
-// join with the current rules. Whoever corrects one of them meanwhile finds each join from there to
-// this page out of date, and so comes here afterward.
-fn Book.reread_before(self, number: PageNumber) -> Carry {
-  var earlier = List<FinishedPage>(), carry = Carry.fresh(number)
-  for left in reverse 1..number {
-    page = @finished_page(left) else break
-    if @saved_join(left) is some(saved) and saved.has_current_rules() {
-      carry = saved.carried
-      break
-    }
-
-    earlier.push(page)
-    carry = Carry.fresh(left)
-  }
-
-  for page in reverse earlier { carry = join.across(carry, page) }
-  carry
-}
-
-// A join that a power cut has torn counts as open, and so does one whose entry has no lines.
-fn Book.saved_join(self, left: PageNumber) -> Join? {
-  saved = try (read_json<Join>(@folder, join_file(left)) catch Damaged(_) { none })
-  if saved.carried.unfinished is some(entry) and entry.parts.is_empty() { return none }
-  saved
-}
-
-// One that can't be read counts as open too, and any lasting trouble is reported when it's saved.
-// This won't do for carrying values on, where it would turn a failed read into a "?".
-fn Book.readable_join(self, left: PageNumber) -> Join? {
-  @saved_join(left) catch io.Error(_) { none }
-}
-
-fn Book.saved_joins(self, pages: [FinishedPage]) -> Map<PageNumber, Join> {
-  Map.of_pairs(pages.filter_map(page => (page.number, try @readable_join(page.number))))
+// A join can be made again from the pages, so it isn't worth a sync.
+pub fn Book.save_join(self, left: PageNumber, made: Join) {
+  @folder.save(join_file(left), file_text(made), durable: false)
 }
 
 fn join_file(left: PageNumber) -> Text { "joins/{left}.json" }
@@ -399,6 +288,8 @@ fn Book.file_numbers(self) -> List<PageNumber> {
 
   numbers.sorted()
 }
+
+pub fn Book.lock_join(self, left: PageNumber) -> io.File { @lock("join-{left}") }
 
 // The lock lasts until the result is dropped. It's on a file and not a folder, for NFS's sake.
 fn Book.lock(self, name: Str, shared: Bool = false) -> io.File {

@@ -6,6 +6,7 @@ import ./book
 import ./carry { PageNumber }
 import ./page { Name }
 import ./report
+import ./stitching
 import ./transcription
 
 // Indexes a parish book that volunteers transcribe a page at a time, in any order.
@@ -131,9 +132,9 @@ fn main() -> u8 {
       transcription.Invalid(e) => complain(refused, "line {e.line_number}: {e.mistake.message}")
       NotText(_) => complain(refused, "the transcription isn't UTF-8 text")
       book.Damaged(damage) => complain(file_trouble, damage.message())
-      book.JoinsLeftOpen(e) if command is :withdraw(_, _, _) =>
+      stitching.JoinsLeftOpen(e) if command is :withdraw(_, _, _) =>
         complain(file_trouble, "the page is withdrawn, but a later join may be open: {e.cause}")
-      book.JoinsLeftOpen(e) =>
+      stitching.JoinsLeftOpen(e) =>
         complain(file_trouble, "the page is saved, but not joined: {e.cause}")
       io.Error(e) => complain(file_trouble, e.unquoted())
     }

@@ -1,10 +1,11 @@
 // The text that the commands print.
-import ./book { Stitch, Survey }
+import ./book { Survey }
 import ./carry { Entry, PageNumber, Part, Value, rejoined }
 import ./losses { Side, Stretch }
 import ./page { Page }
 import ./rules { joined }
 import ./spacing
+import ./stitching { Stitch }
 import ./transcription { Column, column_count, date_column_count, begins_or_ends_with_do }
 
 spec fn is_complete(entry: Entry) -> Bool {
