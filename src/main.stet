@@ -4,6 +4,7 @@ import io
 import system
 import ./book
 import ./carry { PageNumber }
+import ./commands
 import ./page { Name }
 import ./report
 import ./stitching
@@ -48,38 +49,38 @@ fn run(command: Command) -> Text {
     }
     :claim_page(folder, wanted, volunteer) => {
       opened = book.open(folder.path())
-      if wanted is some(number) and opened.hold(number, volunteer.name) is some(author) {
+      if wanted is some(number) and commands.hold(opened, number, volunteer.name) is some(author) {
         io.print_error(replacement_text(number, author))
       }
 
-      "Page {wanted else opened.hold_next(volunteer.name)} is yours.\n"
+      "Page {wanted else commands.hold_next(opened, volunteer.name)} is yours.\n"
     }
     :release(folder, number, release) => {
-      book.open(folder.path()).release(number, release.name, release.force)
+      commands.release(book.open(folder.path()), number, release.name, release.force)
       "Page {number} is released.\n"
     }
     :submit(folder, number, file, volunteer) => {
       opened = book.open(folder.path())
-      stitches = opened.submit(number, volunteer.name, read_source(file))
+      stitches = commands.submit(opened, number, volunteer.name, read_source(file))
       "Page {number} is saved.\n{stitches.map(report.stitch).join("")}"
     }
     :withdraw(folder, number, volunteer) => {
-      stitches = book.open(folder.path()).withdraw(number, volunteer.name)
+      stitches = commands.withdraw(book.open(folder.path()), number, volunteer.name)
       "Page {number} is withdrawn.\n{stitches.map(report.stitch).join("")}"
     }
-    :show(folder, number) => book.open(folder.path()).source(number)
+    :show(folder, number) => commands.source(book.open(folder.path()), number)
     :index(folder) => {
       opened = book.open(folder.path())
-      (entries, finished_pages, pages_with_losses) = opened.entries()
+      (entries, finished_pages, pages_with_losses) = commands.entries(opened)
       report.index(entries, finished_pages, pages_with_losses, opened.page_count)
     }
     :losses(folder) => {
-      (stretches, entries) = book.open(folder.path()).losses()
+      (stretches, entries) = commands.lost_stretches(book.open(folder.path()))
       report.losses(stretches, entries)
     }
     :status(folder) => {
       opened = book.open(folder.path())
-      report.status(opened.survey(), opened.page_count)
+      report.status(commands.survey(opened), opened.page_count)
     }
   }
 }

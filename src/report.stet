@@ -1,6 +1,6 @@
 // The text that the commands print.
-import ./book { Survey }
 import ./carry { Entry, PageNumber, Part, Value, rejoined }
+import ./commands { Survey }
 import ./losses { Side, Stretch }
 import ./page { Page }
 import ./rules { joined }
