@@ -2,7 +2,7 @@
 import io
 import ./book { Book, Problem, join_file, page_file }
 import ./carry { Entry, PageNumber }
-import ./index
+import ./index { Index }
 import ./losses { Stretch }
 import ./page { Name, Page, Refusal }
 import ./rules { is_index_of }
@@ -107,28 +107,22 @@ pub fn source(book: Book, number: PageNumber) -> Text {
   submission.source
 }
 
-// Returns the entries, the numbers of the finished pages, and of those with a loss. No other
-// process is at work while this holds the lock, so any open join was left by one that died, and
-// this finishes it.
-pub fn entries(book: Book) -> (List<Entry>, List<PageNumber>, List<PageNumber>) {
+// The index takes nothing from the joins. But this has the book to itself and has read every page,
+// so it's the time to finish any that are open.
+pub fn update_joins_and_index(book: Book) -> Index {
   // The entries are those of the pages that were read, whatever the joins hold.
   claim if succeeds {
     any Book.finished_pages(_) returned read {
-      is_index_of(result.0, read, book.page_count)
-        and result.1 == read.map(page => page.number)
-        and result.2 == index.pages_with_losses(read)
+      is_index_of(result.entries, read, book.page_count)
+        and result.finished_pages == read.map(page => page.number)
+        and result.pages_with_losses == index.pages_with_losses(read)
     }
   }
 
   _alone = book.lock_alone()
   pages = book.finished_pages()
   stitching.update_all_open(book, pages)
-
-  (
-    index.entries(pages, book.page_count),
-    pages.map(page => page.number),
-    index.pages_with_losses(pages),
-  )
+  Index(pages, book.page_count)
 }
 
 // Returns the stretches that are lost, and the entries that their sides refer to.

@@ -3,6 +3,21 @@ import ./carry { Carry, Entry, PageNumber, Part, has_none_divided, parts_of, par
 import ./join { FinishedPage, follows_on }
 import ./rules { history, is_index_of, last_number }
 
+// The entries are in book order, and so are both lists of pages.
+pub data Index {
+  entries: List<Entry>,
+  finished_pages: List<PageNumber>,
+  pages_with_losses: List<PageNumber>,
+}
+
+pub fn Index.new(pages: [FinishedPage], page_count: PageNumber) -> Index {
+  Index {
+    entries: entries(pages, page_count),
+    finished_pages: pages.map(page => page.number),
+    pages_with_losses: pages_with_losses(pages),
+  }
+}
+
 spec fn all_parts(pages: [FinishedPage]) -> [Part] {
   pages.flat_map(page => parts_on(page.number, page.items))
 }

@@ -71,8 +71,7 @@ fn run(command: Command) -> Text {
     :show(folder, number) => commands.source(book.open(folder.path()), number)
     :index(folder) => {
       opened = book.open(folder.path())
-      (entries, finished_pages, pages_with_losses) = commands.entries(opened)
-      report.index(entries, finished_pages, pages_with_losses, opened.page_count)
+      report.index(commands.update_joins_and_index(opened), opened.page_count)
     }
     :losses(folder) => {
       (stretches, entries) = commands.lost_stretches(book.open(folder.path()))

@@ -1,6 +1,7 @@
 // The text that the commands print.
 import ./carry { Entry, PageNumber, Part, Value, rejoined }
 import ./commands { Survey }
+import ./index { Index }
 import ./losses { Side, Stretch }
 import ./page { Page }
 import ./rules { joined }
@@ -60,28 +61,23 @@ spec fn listing(finished: [Entry], lost: [Entry], unfinished: [Entry], has_losse
 }
 
 // Lists the finished entries in book order, then the partly lost and the unfinished, with what each
-// one lacks. Both lists of pages are in order.
-pub fn index(
-  entries: [Entry],
-  finished_pages: [PageNumber],
-  pages_with_losses: [PageNumber],
-  page_count: PageNumber,
-) -> Text {
+// one lacks.
+pub fn index(book: Index, page_count: PageNumber) -> Text {
   // Each entry is printed once. It's listed as finished exactly when it lacks nothing, and as
   // partly lost exactly when all that it lacks is lost.
   claim result
     == listing(
-      finished_in(entries),
-      partly_lost_in(entries),
-      unfinished_in(entries),
-      pages_with_losses.size > 0,
-    ) + page_summary(finished_pages, pages_with_losses, page_count).bytes
+      finished_in(book.entries),
+      partly_lost_in(book.entries),
+      unfinished_in(book.entries),
+      book.pages_with_losses.size > 0,
+    ) + page_summary(book, page_count).bytes
 
   var finished = List<Text>(), partly_lost = List<Text>(), unfinished = List<Text>()
-  for at, entry in entries {
-    invariant are_lines_of(finished, finished_in(entries[..at]))
-    invariant are_lines_of(partly_lost, partly_lost_in(entries[..at]))
-    invariant are_lines_of(unfinished, unfinished_in(entries[..at]))
+  for at, entry in book.entries {
+    invariant are_lines_of(finished, finished_in(book.entries[..at]))
+    invariant are_lines_of(partly_lost, partly_lost_in(book.entries[..at]))
+    invariant are_lines_of(unfinished, unfinished_in(book.entries[..at]))
 
     (line, lacking) = ("{entry_line(entry)}\n", lacks(entry))
     if lacking.is_empty() {
@@ -99,21 +95,21 @@ pub fn index(
   if not unfinished.is_empty() { text += "Unfinished:\n{unfinished.join("")}\n" }
 
   text += "{finished.size} finished, "
-  if not pages_with_losses.is_empty() { text += "{partly_lost.size} partly lost, " }
+  if not book.pages_with_losses.is_empty() { text += "{partly_lost.size} partly lost, " }
   text += "{unfinished.size} unfinished. "
-  text + page_summary(finished_pages, pages_with_losses, page_count)
+  text + page_summary(book, page_count)
 }
 
-fn page_summary(finished: [PageNumber], with_losses: [PageNumber], page_count: PageNumber) -> Text {
-  missing = missing_ranges(finished, page_count)
+fn page_summary(book: Index, page_count: PageNumber) -> Text {
+  missing = missing_ranges(book.finished_pages, page_count)
   var text: Text = if missing.is_empty() {
     "No pages missing."
   } else {
     "Pages missing: {missing.join(", ")}."
   }
 
-  if not with_losses.is_empty() {
-    text += " Pages with losses: {ranges_of(with_losses).join(", ")}."
+  if not book.pages_with_losses.is_empty() {
+    text += " Pages with losses: {ranges_of(book.pages_with_losses).join(", ")}."
   }
 
   text + "\n"

@@ -23,9 +23,7 @@ fn losses_of(sources: [Str]) -> Text {
 }
 
 fn index_of(sources: [Str], is_saved: Bool = false) -> Text {
-  pages = pages_of(sources, is_saved)
-  entries = indexing.entries(pages, sources.size)
-  index(entries, pages.map(page => page.number), indexing.pages_with_losses(pages), sources.size)
+  index(Index(pages_of(sources, is_saved), sources.size), sources.size)
 }
 
 const first = "7|Mar|1742|Oakley|Mary Reed\n9|do|do|do|John, son of Wil= ->"
