@@ -6,36 +6,18 @@ import ./losses { Side, Stretch }
 import ./page { Page }
 import ./rules { joined }
 import ./spacing
+import ./standing { Lack, Standing, is_finished, is_partly_lost, lacks }
 import ./stitching { Stitch }
-import ./transcription { Column, column_count, date_column_count, begins_or_ends_with_do }
-
-spec fn is_complete(entry: Entry) -> Bool {
-  entry.beginning is :found
-    and entry.ending is :found
-    and every value in entry.values { value is :empty | :known(_) }
-}
-
-spec fn is_finished(entry: Entry) -> Bool {
-  is_complete(entry)
-    and not (entry.values[Int(Column.place)] is :known(place) and begins_or_ends_with_do(place))
-}
-
-// It lacks nothing, or only what's lost.
-spec fn is_settled(entry: Entry) -> Bool {
-  entry.beginning is :found | :lost(_)
-    and entry.ending is :found | :lost(_)
-    and every value in entry.values { value is :empty | :known(_) | :lost(_) }
-    and (is_finished(entry) or not is_complete(entry))
-}
+import ./transcription { Column, column_count, date_column_count }
 
 spec fn finished_in(entries: [Entry]) -> [Entry] { entries.filter(entry => is_finished(entry)) }
 
 spec fn partly_lost_in(entries: [Entry]) -> [Entry] {
-  entries.filter(entry => is_settled(entry) and not is_finished(entry))
+  entries.filter(entry => is_partly_lost(entry))
 }
 
 spec fn unfinished_in(entries: [Entry]) -> [Entry] {
-  entries.filter(entry => not is_settled(entry))
+  entries.filter(entry => not is_finished(entry) and not is_partly_lost(entry))
 }
 
 spec fn are_lines_of(lines: [Text], entries: [Entry]) -> Bool {
@@ -79,13 +61,11 @@ pub fn index(book: Index, page_count: PageNumber) -> Text {
     invariant are_lines_of(partly_lost, partly_lost_in(book.entries[..at]))
     invariant are_lines_of(unfinished, unfinished_in(book.entries[..at]))
 
-    (line, lacking) = ("{entry_line(entry)}\n", lacks(entry))
-    if lacking.is_empty() {
-      finished.push(line)
-    } else if lacking.all(lack => lack is :lost(_)) {
-      partly_lost.push(line)
-    } else {
-      unfinished.push(line)
+    line = "{entry_line(entry)}\n"
+    match Standing.of(entry) {
+      :finished => finished.push(line)
+      :partly_lost => partly_lost.push(line)
+      :unfinished => unfinished.push(line)
     }
   }
 
@@ -199,14 +179,6 @@ fn value_text(value: Value) -> Text {
   }
 }
 
-type Lack =
-  | awaiting(PageNumber)
-  | lost(PageNumber)
-  | beginning
-  | value_above(Column)
-  | ending
-  | whole_place
-
 table reason(lack: Lack) -> Text {
   :awaiting(page)      => "awaits page {page}"
   :lost(page)          => "lost on page {page}"
@@ -214,44 +186,6 @@ table reason(lack: Lack) -> Text {
   :value_above(column) => "no {column.name} above its ditto mark"
   :ending              => "no later page has its ending"
   :whole_place         => "its place is partly a ditto mark"
-}
-
-// Returns what keeps an entry from being finished.
-fn lacks(entry: Entry) -> List<Lack> {
-  claim result.is_empty() == is_finished(entry)
-  claim result.all(lack => lack is :lost(_)) == is_settled(entry)
-
-  var found = List<Lack>()
-  match entry.beginning {
-    :found => {}
-    :awaiting(page) => found.push(:awaiting(page))
-    :unmatched => found.push(:beginning)
-    :lost(page) => found.push(:lost(page))
-  }
-
-  for column in Column.all {
-    match entry.values[Int(column)] {
-      :empty | :known(_) => {}
-      :awaiting(page) => _ = found.push_unique(:awaiting(page))
-      :nothing_above => found.push(:value_above(column))
-      :lost(page) => _ = found.push_unique(:lost(page))
-    }
-  }
-
-  match entry.ending {
-    :found => {}
-    :awaiting(page) => found.push(:awaiting(page))
-    :unmatched => found.push(:ending)
-    :lost(page) => _ = found.push_unique(:lost(page))
-  }
-
-  if found.is_empty()
-      and entry.values[Int(Column.place)] is :known(place)
-      and begins_or_ends_with_do(place) {
-    found.push(:whole_place)
-  }
-
-  found
 }
 
 pub fn stitch(made: Stitch) -> Text {
