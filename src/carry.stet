@@ -1,6 +1,7 @@
 // Reads lines in book order, filling in ditto marks and putting split entries together.
-import ./rules { Given, History, joined, reading }
+import ./rules { Given, History, reading }
 import ./transcription { Cell, Item, Line, column_count, date_column_count }
+import ./wording { rejoined }
 
 pub type PageNumber = Int where it >= 1
 
@@ -383,14 +384,4 @@ fn repeats_end(name: Str, part: Str) -> Bool { name == part or name.ends_with(" 
 fn is_broken(date: Str) -> Bool {
   date.ends_with("=")
     or (date.ends_with("-") and not date.bytes.all(byte => byte is '0'..='9' | '?' | '-'))
-}
-
-// Joins text that a page break divided. Clerks marked a broken word with "=", and a hyphen belongs
-// to the name.
-pub fn rejoined(start: Str, rest: Str) -> Text {
-  claim result == joined(start, rest)
-
-  if start.is_empty() or rest.is_empty() or start.ends_with("-") { return "{start}{rest}" }
-  if start.strip_suffix("=") is some(stem) { return "{stem}{rest}" }
-  "{start} {rest}"
 }

@@ -114,8 +114,3 @@ test "arrows that meet a loss name the nearest, and join nothing" {
 test "a later part doesn't settle a ditto mark that meets a loss" {
   expect months(["lost\n->|do|||->", "->|Apr|||a\n|do|||b"]) == [:lost(1), :lost(1)]
 }
-
-expect rejoined("son of", "John") == "son of John"
-expect rejoined("Wil=", "liam") == "William"
-expect rejoined("Stoke-", "on-Trent") == "Stoke-on-Trent"
-expect rejoined("", "John") == "John" and rejoined("John", "") == "John"

@@ -1,14 +1,13 @@
 // The text that the commands print.
-import ./carry { Entry, PageNumber, Part, Value, rejoined }
+import ./carry { Entry, PageNumber, Value }
 import ./commands { Survey }
 import ./index { Index }
 import ./losses { Side, Stretch }
 import ./page { Page }
-import ./rules { joined }
-import ./spacing
 import ./standing { Lack, Standing, is_finished, is_partly_lost, lacks }
 import ./stitching { Stitch }
 import ./transcription { Column, column_count, date_column_count }
+import ./wording { entry_text, text_of }
 
 spec fn finished_in(entries: [Entry]) -> [Entry] { entries.filter(entry => is_finished(entry)) }
 
@@ -95,46 +94,12 @@ fn page_summary(book: Index, page_count: PageNumber) -> Text {
   text + "\n"
 }
 
-spec fn text_of(parts: [Part]) -> [u8] {
-  last = parts.last() else return []
-  (start, rest) = (text_of(parts[..parts.size - 1]), last.line.text.bytes)
-  if rest.size > 0 and has_lone_sign(start) { start + [' '] + rest } else { joined(start, rest) }
-}
-
-// Every text that the program can hold passes the first two tests.
-spec fn has_lone_sign(start: [u8]) -> Bool {
-  start.size <= Size.max_items() and start.utf8() is some(text) and ends_with_lone_sign(text)
-}
-
-// A "=" or a hyphen that's a word by itself breaks no word. Such a "=" means "married".
-fn ends_with_lone_sign(text: Str) -> Bool {
-  before = (text.strip_suffix("=") else text.strip_suffix("-")) else return false
-  spacing.ends_between_words(before)
-}
-
-// Joins an entry's text so far to its next part's. In a date or a place, any sign is a break.
-fn joined_text(start: Str, rest: Str) -> Text {
-  // All that can be dropped is a "=" at the break, and not one that has a space or nothing before
-  // it.
-  claim result.bytes == start.bytes + rest.bytes
-    or result.bytes == start.bytes + [' '] + rest.bytes
-    or (start.ends_with("=")
-      and start != "="
-      and not start.ends_with(" =")
-      and result.bytes == start.bytes[..start.size - 1] + rest.bytes)
-
-  if not rest.is_empty() and ends_with_lone_sign(start) { return "{start} {rest}" }
-  rejoined(start, rest)
-}
-
 fn entry_line(entry: Entry) -> Text {
   // No part's text is left out.
   claim result.bytes.contains(text_of(entry.parts))
 
   pages = page_range(entry.parts[0].page, entry.parts[entry.parts.size - 1].page)
-  var text = ""
-  for part in entry.parts { text = joined_text(text, part.line.text) }
-
+  var text = entry_text(entry.parts)
   if entry.beginning is not :found { text = "-> {text}" }
   if entry.ending is not :found { text += " ->" }
 
