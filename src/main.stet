@@ -48,12 +48,8 @@ fn run(command: Command) -> Text {
       "The book has {init.pages.with_noun("page")}.\n"
     }
     :claim_page(folder, wanted, volunteer) => {
-      opened = book.open(folder.path())
-      if wanted is some(number) and commands.hold(opened, number, volunteer.name) is some(author) {
-        io.print_error(replacement_text(number, author))
-      }
-
-      "Page {wanted else commands.hold_next(opened, volunteer.name)} is yours.\n"
+      number = claim_page(book.open(folder.path()), wanted, volunteer.name)
+      "Page {number} is yours.\n"
     }
     :release(folder, number, release) => {
       commands.release(book.open(folder.path()), number, release.name, release.force)
@@ -82,6 +78,14 @@ fn run(command: Command) -> Text {
       report.status(commands.survey(opened), opened.page_count)
     }
   }
+}
+
+// Returns the page's number, and warns if it has a text. A page that's free never has one.
+fn claim_page(opened: book.Book, wanted: PageNumber?, name: Name) -> PageNumber {
+  number = wanted else return commands.hold_next(opened, name)
+  last_author = commands.hold(opened, number, name)
+  if last_author is some(author) { io.print_error(replacement_text(number, author)) }
+  number
 }
 
 data NotText {}
