@@ -3,10 +3,13 @@ import ./carry { Entry, PageNumber }
 import ./join { FinishedPage }
 
 // Whatever is nearest to a stretch on one side. An entry is given by its position in the book.
-pub type Side = entry(Int) | awaiting(PageNumber) | book_end
+pub type Side = entry(Int) | awaiting(PageNumber) | book_start | book_end
 
 // Losses with no entry or missing page between them. `first` and `last` are their pages.
-pub data Stretch { first: PageNumber, last: PageNumber, before: Side, after: Side = :book_end }
+pub data Stretch { first: PageNumber, last: PageNumber, before: Side, after: Side }
+
+// A stretch that's still growing, since nothing has been found after it yet.
+data OpenStretch { first: PageNumber, last: PageNumber, before: Side }
 
 // Returns them in book order. `entries` are those that were made from these pages.
 pub fn stretches(pages: [FinishedPage], entries: [Entry], page_count: PageNumber) -> List<Stretch> {
@@ -16,20 +19,21 @@ pub fn stretches(pages: [FinishedPage], entries: [Entry], page_count: PageNumber
   var entry_of_line = List<Int>()
   for at, entry in entries { entry_of_line.grow_by(entry.parts.size, at) }
 
-  var found = List<Stretch>(), passed = Side.book_end, lines_read = 0, previous_page = 0
+  var found = List<Stretch>(), open: OpenStretch? = none
+  var passed = Side.book_start, lines_read = 0, previous_page = 0
   for page in pages {
     if previous_page < page.number - 1 {
-      end_stretch(edit found, :awaiting(previous_page + 1))
+      end_stretch(edit open, edit found, :awaiting(previous_page + 1))
       passed = :awaiting(page.number - 1)
     }
 
     for item in page.items {
       match item {
-        :loss => add_loss(edit found, page.number, passed)
+        :loss => add_loss(edit open, page.number, passed)
         :line(_) => {
           passed = :entry(entry_of_line[lines_read])
           lines_read += 1
-          end_stretch(edit found, passed)
+          end_stretch(edit open, edit found, passed)
         }
       }
     }
@@ -37,19 +41,20 @@ pub fn stretches(pages: [FinishedPage], entries: [Entry], page_count: PageNumber
     previous_page = page.number
   }
 
-  if previous_page < page_count { end_stretch(edit found, :awaiting(previous_page + 1)) }
+  rest: Side = if previous_page < page_count { :awaiting(previous_page + 1) } else { :book_end }
+  end_stretch(edit open, edit found, rest)
   found
 }
 
-// The last stretch grows until something is found after it.
-fn add_loss(edit found: List<Stretch>, page: PageNumber, before: Side) {
-  if edit found.last() is some(stretch) and stretch.after is :book_end {
+fn add_loss(edit open: OpenStretch?, page: PageNumber, before: Side) {
+  if edit open is some(stretch) {
     stretch.last = page
   } else {
-    found.push(Stretch { first: page, last: page, before })
+    open = OpenStretch { first: page, last: page, before }
   }
 }
 
-fn end_stretch(edit found: List<Stretch>, after: Side) {
-  if edit found.last() is some(stretch) and stretch.after is :book_end { stretch.after = after }
+fn end_stretch(edit open: OpenStretch?, edit found: List<Stretch>, after: Side) {
+  OpenStretch { first, last, before } = open.take() else return
+  found.push(Stretch { first, last, before, after })
 }

@@ -165,19 +165,20 @@ pub fn losses(stretches: [Stretch], entries: [Entry]) -> Text {
   if stretches.is_empty() { return "No losses.\n" }
   var text = ""
   for stretch in stretches {
-    before = side_text(stretch.before, entries) else "start"
-    after = side_text(stretch.after, entries) else "end"
+    before = side_text(stretch.before, entries)
+    after = side_text(stretch.after, entries)
     text += "{page_range(stretch.first, stretch.last)} | {before} | {after}\n"
   }
 
   text
 }
 
-fn side_text(side: Side, entries: [Entry]) -> Text? {
+fn side_text(side: Side, entries: [Entry]) -> Text {
   match side {
     :entry(at) => date(shown_values(entries[at]))
     :awaiting(page) => reason(:awaiting(page))
-    :book_end => none
+    :book_start => "start"
+    :book_end => "end"
   }
 }
 
