@@ -101,6 +101,7 @@ page hasn't been submitted, and `index` finishes any joins that it left open.
 ## Typing a page
 - Each line is `day | month | year | place | entry`. Any of the first four may be empty.
 - A ditto mark stands alone in one of those four. In capitals or not, these are the ditto marks:
+  <!-- src/transcription.tests checks the next line against the program's ditto marks. -->
   `"` `“` `”` `„` `〃` `''` `""` `’’` `‘’` `‘‘` `,,` `-"-` `d°` `do` `do.` `ditto` `ditto.`
   Nothing else counts, so `id.`, `'42`, `St James’` and `Little"` are values.
 - End the last line with `->` if its entry runs on, and begin the first with `->` if its entry began
@@ -115,9 +116,11 @@ page hasn't been submitted, and `index` finishes any joins that it left open.
   may end with `->`, and the one directly after may begin with `->`.
 - Lines that begin with `#` are comments. One with four or more `|` needs a space directly after the
   `#`, or the page is refused, since `#1 | Mar | 1742 | Ashby | Mary` may be meant as an entry.
-- Six invisible characters are ignored wherever spaces are: U+FEFF, U+200B, U+200C, U+200D, U+2060
-  and U+00AD, at either end of a line or a column, and beside an arrow. **No others are ignored.**
-  Elsewhere they're kept, so a ditto mark with one inside it is refused. Earlier versions of `stitch`
+- Six invisible characters are ignored wherever spaces are, at either end of a line or a column, and
+  beside an arrow:
+  <!-- src/transcription.tests checks the next line against the program's invisible characters. -->
+  `U+FEFF` `U+200B` `U+200C` `U+200D` `U+2060` `U+00AD`
+  **No others are ignored.** Elsewhere they're kept, so a ditto mark with one inside it is refused. Earlier versions of `stitch`
   may misread a page that has them, or call it damaged, so everyone on that book needs this one.
 
 ## The date and place of a split entry

@@ -40,11 +40,15 @@ test "each way to write a ditto mark" {
 
 const readme: Str = embed "../README.md"
 
-// Returns the ditto marks that volunteers are told of.
-fn listed_marks() -> List<Text> {
-  rest = readme.cut_text("these are the ditto marks:\n").1 else panic("README.md lists them")
+// Returns the items of a list in README.md, which is the line under the comment that names it.
+fn readme_list(name: Str) -> List<Text> {
+  marker = "<!-- src/transcription.tests checks the next line against the program's {name}. -->\n"
+  rest = readme.cut_text(marker).1 else panic("README.md has no comment above its {name}")
   rest.lines()[0].words().map(word => copy word.trim_chars("`"))
 }
+
+// Returns the ditto marks that volunteers are told of.
+fn listed_marks() -> List<Text> { readme_list("ditto marks") }
 
 test "a mark on the README's list is never a value, in any column of a new or a saved page" {
   (mark, column, pad) = (each(listed_marks()), each(0..column_count), each(Padding.all).text)
@@ -175,8 +179,7 @@ test "the README lists the invisible characters that are ignored" {
     }
   }
 
-  listed =
-    readme.words().filter(word => word.starts_with("U+")).map(word => copy word.trim_suffix(","))
+  listed = readme_list("invisible characters")
   expect ignored.size == Invisible.all.size and ignored == listed.sorted()
 }
 
