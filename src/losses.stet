@@ -11,23 +11,32 @@ pub data Stretch { first: PageNumber, last: PageNumber, before: Side, after: Sid
 // A stretch that's still growing, since nothing has been found after it yet.
 data OpenStretch { first: PageNumber, last: PageNumber, before: Side }
 
+spec fn has_no_loss(pages: [FinishedPage]) -> Bool {
+  every page in pages { not page.items.has(:loss) }
+}
+
 // Returns them in book order. `entries` are those that were made from these pages.
 pub fn stretches(pages: [FinishedPage], entries: [Entry], page_count: PageNumber) -> List<Stretch> {
   // A searcher is only told that there are no losses if no page has one.
-  claim result.is_empty() == every page in pages { not page.items.has(:loss) }
+  claim result.is_empty() == has_no_loss(pages)
 
   var entry_of_line = List<Int>()
   for at, entry in entries { entry_of_line.grow_by(entry.parts.size, at) }
 
   var found = List<Stretch>(), open: OpenStretch? = none
   var passed = Side.book_start, lines_read = 0, previous_page = 0
-  for page in pages {
+  for at, page in pages {
+    invariant (found.is_empty() and open is none) == has_no_loss(pages[..at])
+
     if previous_page < page.number - 1 {
       end_stretch(edit open, edit found, :awaiting(previous_page + 1))
       passed = :awaiting(page.number - 1)
     }
 
-    for item in page.items {
+    for position, item in page.items {
+      invariant (found.is_empty() and open is none)
+        == (has_no_loss(pages[..at]) and not page.items[..position].has(:loss))
+
       match item {
         :loss => add_loss(edit open, page.number, passed)
         :line(_) => {
