@@ -1,4 +1,7 @@
-// Reads lines in book order, filling in ditto marks and putting split entries together.
+// Reads lines in book order, filling in ditto marks and putting split entries together. The
+// terms that the claims use are defined in carry/specs.stet.
+part carry/specs
+
 import ./rules { Given, History, reading }
 import ./transcription { Cell, Item, Line, column_count, date_column_count }
 import ./wording { rejoined }
@@ -35,125 +38,6 @@ pub data Carry {
   unfinished: Entry? = none,     // The last entry, if it runs on.
   missing: PageNumber? = none,   // The missing page, if nothing has been read since it.
   lost: PageNumber? = none,      // The page of the last loss, if nothing has been read since it.
-}
-
-// Every line that has been read, whether its entry has ended or still runs on.
-pub spec fn Carry.parts_read(self, entries: [Entry]) -> [Part] {
-  parts_of(entries) + if @unfinished is some(entry) { entry.parts } else { [] }
-}
-
-pub spec fn parts_of(entries: [Entry]) -> [Part] { entries.flat_map(entry => entry.parts) }
-
-pub spec fn parts_on(page: PageNumber, items: [Item]) -> [Part] {
-  items.flat_map(item => if item is :line(line) { [Part { page, line }] } else { [] })
-}
-
-pub spec fn Entry.continues(self) -> Bool { @parts.first() is some(part) and part.line.continues }
-pub spec fn Entry.runs_on(self) -> Bool { @parts.last() is some(part) and part.line.runs_on }
-
-// One entry is listed as two, with neither a missing page nor a loss between them.
-pub spec fn is_divided(first: Entry, second: Entry) -> Bool {
-  first.runs_on() and second.continues() and first.ending is not :awaiting(_) | :lost(_)
-}
-
-pub spec fn has_none_divided(entries: [Entry]) -> Bool {
-  every at in 1..entries.size { not is_divided(entries[at - 1], entries[at]) }
-}
-
-// No entry has been divided, and none will be by the next line.
-pub spec fn Carry.keeps_whole(self, entries: [Entry]) -> Bool {
-  has_none_divided(entries) and match @unfinished {
-    some(open) => open.parts.size > 0
-      and open.ending is :found
-      and not (entries.last() is some(last) and is_divided(last, open))
-    none => not (entries.last() is some(last)
-      and last.runs_on()
-      and last.ending is not :awaiting(_) | :lost(_))
-  }
-}
-
-pub spec fn adds_none_awaiting(before: [Entry], after: [Entry]) -> Bool {
-  every entry in after { entry.ending is not :awaiting(_) or before.has(entry) }
-}
-
-// Its parts have an arrow on both sides of each join, and it isn't taken to begin at an arrow.
-pub spec fn Entry.follows_arrows(self) -> Bool {
-  @parts.size > 0
-    and (every at in 1..@parts.size { @parts[at - 1].line.runs_on and @parts[at].line.continues })
-    and (@beginning is :found) == not @continues()
-}
-
-// Nor is it taken to end at one.
-pub spec fn Entry.is_closed(self) -> Bool {
-  @follows_arrows() and (@ending is :found) == not @runs_on()
-}
-
-pub spec fn Carry.keeps_to_arrows(self, entries: [Entry]) -> Bool {
-  (every entry in entries { entry.is_closed() })
-    and if @unfinished is some(open) {
-      open.follows_arrows() and open.runs_on() and open.ending is :found
-    }
-}
-
-spec fn is_whole(text: Str) -> Bool {
-  (not text.ends_with("=") and not text.ends_with("-"))
-    or every byte in text.bytes { byte is '0'..='9' | '?' | '-' }
-}
-
-// Where the first cell that an entry fills is written whole, that's its day, month or year.
-pub spec fn Entry.has_first_dates(self) -> Bool {
-  @beginning is :awaiting(_) or every column in 0..date_column_count {
-    match first_cell(@parts, column) {
-      :empty => @values[column] is :empty
-      :written(text) => not is_whole(text) or @values[column] == :known(text)
-      :ditto => true
-    }
-  }
-}
-
-spec fn first_cell(parts: [Part], column: Int) -> Cell {
-  require 0 <= column < column_count
-
-  last = parts.last() else return :empty
-  earlier = first_cell(parts[..parts.size - 1], column)
-  if earlier is :empty { last.line.cells[column] } else { earlier }
-}
-
-pub spec fn Carry.keeps_first_dates(self, entries: [Entry]) -> Bool {
-  (every entry in entries { entry.has_first_dates() })
-    and if @unfinished is some(open) { open.has_first_dates() }
-}
-
-// This is what the rules carry to the line after `history`.
-pub spec fn Carry.follows(self, history: History) -> Bool {
-  (every column in 0..column_count { reading(@above[column]) == history.above(column) })
-    and match history {
-      :nothing => @missing is none and @lost is none and @unfinished is none
-      :gap(_, _, last) => @missing == last and @lost is none and @unfinished is none
-      :loss(_, page) => @missing is none and @lost == page and @unfinished is none
-      :entry(before, parts) => @missing is none and @lost is none and match @unfinished {
-        some(open) =>
-          open.runs_on() and open.ending is :found and before.is_followed_by(open, parts)
-        none => not rules.runs_on(parts)
-      }
-    }
-}
-
-// The rules leave no choice in what's carried.
-pub proof fn one_carry_follows(a: Carry, b: Carry, history: History) {
-  require a.follows(history), b.follows(history)
-
-  claim a == b
-}
-
-// And `entries` are those that have ended by then.
-pub spec fn Carry.has_read(self, history: History, entries: [Entry]) -> Bool {
-  @follows(history)
-    and if @unfinished is not none and history is :entry(before, _) {
-      before.is_listed_by(entries, :unmatched)
-    } else {
-      history.is_listed_by(entries, :unmatched)
-    }
 }
 
 // Returns what's known at the top of a page without the page before it.
@@ -311,15 +195,6 @@ fn Carry.read_line(edit self, page: PageNumber, line: Line, edit entries: List<E
   @missing = none
   @lost = none
   if line.runs_on { @unfinished = entry } else { entries.push(entry) }
-}
-
-spec fn Carry.last_entry(self, entries: [Entry]) -> Entry? { @unfinished else entries.last() }
-
-spec fn Carry.is_unknown(self, column: Int) -> Bool {
-  require 0 <= column < column_count
-
-  @above[column] is not :known(_)
-    and not (@unfinished is some(entry) and entry.values[column] is :known(_))
 }
 
 fn new_entry(continues: Bool, missing: PageNumber?, lost: PageNumber?) -> Entry {
