@@ -87,7 +87,10 @@ pub fn Carry.cut_off(edit self, ending: Edge, edit entries: List<Entry>) {
   if @unfinished.take() is some(entry) { entries.push(Entry { ..entry, ending }) }
 }
 
+// The claims on a History give the exact rules, as src/rules.stet defines them. The others don't
+// use those definitions, so they would catch a mistake that the rules and the code share.
 fn Carry.read_line(edit self, page: PageNumber, line: Line, edit entries: List<Entry>) {
+  // These are read_page's claims, for one line.
   claim @parts_read(entries) == (old self).parts_read(old entries) + [Part { page, line }]
   claim if (old self).keeps_whole(old entries) { @keeps_whole(entries) }
   claim if (old self).keeps_whole(old entries) { adds_none_awaiting(old entries, entries) }
@@ -103,55 +106,13 @@ fn Carry.read_line(edit self, page: PageNumber, line: Line, edit entries: List<E
     }
   }
 
-  // A line joins the entry before it exactly when there's an arrow on both sides.
-  claim @last_entry(entries) is some(entry)
-    and entry.parts
-      == if line.continues and old @unfinished is some(start) {
-        start.parts + [Part { page, line }]
-      } else {
-        [Part { page, line }]
-      }
-
+  // These hold for any Carry, even one from a saved join that follows no History.
   claim (@unfinished is not none) == line.runs_on
-
-  // A ditto mark repeats what's above it, and only writing makes a column known.
-  claim every column in 0..column_count {
-    if not line.continues and line.cells[column] is :ditto {
-      @last_entry(entries) is some(entry) and entry.values[column] == (old @above)[column]
-    }
-  }
-
-  claim every column in 0..column_count {
-    if (old self).is_unknown(column) and line.cells[column] is not :written(_) {
-      @is_unknown(column)
-        and @last_entry(entries) is some(entry)
-        and entry.values[column] is not :known(_)
-    }
-  }
-
-  // A later part doesn't change a whole day, month or year, even one that a ditto mark gave.
-  claim every column in 0..date_column_count {
-    if line.continues
-        and old @unfinished is some(start)
-        and start.values[column] is :known(own)
-        and is_whole(own) {
-      @last_entry(entries) is some(entry) and entry.values[column] == :known(own)
-    }
-  }
-
-  // What it writes there is for the ditto marks below, unless it finishes a broken value.
-  claim every column in 0..date_column_count {
-    if line.continues
-        and old @unfinished is some(start)
-        and start.values[column] is :known(own)
-        and is_whole(own)
-        and (old @above)[column] is :known(last) {
-      match line.cells[column] {
-        :written(text) => not is_whole(last) or @above[column] == :known(text)
-        :empty | :ditto => @above[column] == :known(last)
-      }
-    }
-  }
+  claim @last_entry(entries) is some(entry) and joins_only_at_arrows(old self, page, line, entry)
+  claim @last_entry(entries) is some(entry) and dittos_repeat_above(old self, line, entry)
+  claim @last_entry(entries) is some(entry) and only_writing_is_known(old self, line, entry, self)
+  claim @last_entry(entries) is some(entry) and whole_dates_stay(old self, line, entry)
+  claim later_dates_go_below(old self, line, self)
 
   if not line.continues { @cut_off(:unmatched, edit entries) }
   prove every history: History {

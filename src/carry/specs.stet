@@ -64,7 +64,8 @@ spec fn is_whole(text: Str) -> Bool {
     or every byte in text.bytes { byte is '0'..='9' | '?' | '-' }
 }
 
-// Where the first cell that an entry fills is written whole, that's its day, month or year.
+// Where the first cell that an entry fills is written whole, that's its day, month or year. This
+// goes by the entry's own parts alone, so it's a check on the rules for dates in src/rules.stet.
 pub spec fn Entry.has_first_dates(self) -> Bool {
   @beginning is :awaiting(_) or every column in 0..date_column_count {
     match first_cell(@parts, column) {
@@ -120,6 +121,9 @@ pub spec fn Carry.has_read(self, history: History, entries: [Entry]) -> Bool {
     }
 }
 
+// The rest are about one line. `before` and `after` are what's carried to it and from it, and
+// `entry` is the one that it's in.
+
 spec fn Carry.last_entry(self, entries: [Entry]) -> Entry? { @unfinished else entries.last() }
 
 spec fn Carry.is_unknown(self, column: Int) -> Bool {
@@ -127,4 +131,59 @@ spec fn Carry.is_unknown(self, column: Int) -> Bool {
 
   @above[column] is not :known(_)
     and not (@unfinished is some(entry) and entry.values[column] is :known(_))
+}
+
+// A line joins the entry before it exactly when there's an arrow on both sides.
+spec fn joins_only_at_arrows(before: Carry, page: PageNumber, line: Line, entry: Entry) -> Bool {
+  entry.parts
+    == if line.continues and before.unfinished is some(start) {
+      start.parts + [Part { page, line }]
+    } else {
+      [Part { page, line }]
+    }
+}
+
+spec fn dittos_repeat_above(before: Carry, line: Line, entry: Entry) -> Bool {
+  every column in 0..column_count {
+    if not line.continues and line.cells[column] is :ditto {
+      entry.values[column] == before.above[column]
+    }
+  }
+}
+
+// Only writing in a column makes it known.
+spec fn only_writing_is_known(before: Carry, line: Line, entry: Entry, after: Carry) -> Bool {
+  every column in 0..column_count {
+    if before.is_unknown(column) and line.cells[column] is not :written(_) {
+      after.is_unknown(column) and entry.values[column] is not :known(_)
+    }
+  }
+}
+
+// A later part doesn't change a whole day, month or year, even one that a ditto mark gave.
+spec fn whole_dates_stay(before: Carry, line: Line, entry: Entry) -> Bool {
+  every column in 0..date_column_count {
+    if line.continues
+        and before.unfinished is some(start)
+        and start.values[column] is :known(own)
+        and is_whole(own) {
+      entry.values[column] == :known(own)
+    }
+  }
+}
+
+// What it writes there is for the ditto marks below, unless it finishes a broken value.
+spec fn later_dates_go_below(before: Carry, line: Line, after: Carry) -> Bool {
+  every column in 0..date_column_count {
+    if line.continues
+        and before.unfinished is some(start)
+        and start.values[column] is :known(own)
+        and is_whole(own)
+        and before.above[column] is :known(last) {
+      match line.cells[column] {
+        :written(text) => not is_whole(last) or after.above[column] == :known(text)
+        :empty | :ditto => after.above[column] == :known(last)
+      }
+    }
+  }
 }
