@@ -115,43 +115,17 @@ fn Carry.read_line(edit self, page: PageNumber, line: Line, edit entries: List<E
   claim later_dates_go_below(old self, line, self)
 
   if not line.continues { @cut_off(:unmatched, edit entries) }
-  prove every history: History {
-    if (old self).has_read(history, old entries) {
-      history.with_part(Part { page, line }) is :entry(before, _)
-        and before.is_listed_by(entries, :unmatched)
-    }
-  }
-
   var entry = @unfinished.take() else new_entry(line.continues, @missing, @lost)
   entry.parts.push(Part { page, line })
   for column in 0..column_count {
     read_cell(column, line.cells[column], edit entry.values[column], edit @above[column])
   }
 
-  prove every history: History {
-    if (old self).follows(history) {
-      history.with_part(Part { page, line }) is :entry(before, parts)
-        and before.is_followed_by(entry, parts)
-        and entry.ending is :found
-        and rules.runs_on(parts) == line.runs_on
-    }
-  }
-
-  // These two steps make the proof quicker and steadier.
+  // These steps make the proof quicker and steadier.
   prove if (old self).keeps_first_dates(old entries) { entry.has_first_dates() }
-  prove every history: History {
-    if (old self).follows(history) {
-      every column in 0..column_count {
-        reading(@above[column]) == history.with_part(Part { page, line }).above(column)
-      }
-    }
-  }
-
-  prove every history: History {
-    if (old self).has_read(history, old entries) and not line.runs_on {
-      history.with_part(Part { page, line }).is_listed_by(entries + [entry], :unmatched)
-    }
-  }
+  prove entry_follows(old self, Part { page, line }, entry)
+  prove above_follows(old self, Part { page, line }, self)
+  prove entries_follow(old self, old entries, Part { page, line }, entries, entry)
 
   @missing = none
   @lost = none

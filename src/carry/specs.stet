@@ -187,3 +187,43 @@ spec fn later_dates_go_below(before: Carry, line: Line, after: Carry) -> Bool {
     }
   }
 }
+
+// The next three are steps toward read_line's claims on a History, one for each thing that it
+// makes.
+spec fn entry_follows(before: Carry, part: Part, entry: Entry) -> Bool {
+  every history: History {
+    if before.follows(history) {
+      history.with_part(part) is :entry(earlier, parts)
+        and earlier.is_followed_by(entry, parts)
+        and entry.ending is :found
+        and rules.runs_on(parts) == part.line.runs_on
+    }
+  }
+}
+
+spec fn above_follows(before: Carry, part: Part, after: Carry) -> Bool {
+  every history: History {
+    if before.follows(history) {
+      every column in 0..column_count {
+        reading(after.above[column]) == history.with_part(part).above(column)
+      }
+    }
+  }
+}
+
+// `had_ended` are the entries that had ended before the line, and `ended` all those before `entry`.
+spec fn entries_follow(
+  before: Carry,
+  had_ended: [Entry],
+  part: Part,
+  ended: [Entry],
+  entry: Entry,
+) -> Bool {
+  every history: History {
+    if before.has_read(history, had_ended) {
+      history.with_part(part) is :entry(earlier, _)
+        and earlier.is_listed_by(ended, :unmatched)
+        and (part.line.runs_on or history.with_part(part).is_listed_by(ended + [entry], :unmatched))
+    }
+  }
+}
