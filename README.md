@@ -81,14 +81,16 @@ Files get the folder's permissions. For volunteers with separate accounts, give 
 group and mode 2770 before `init`.
 
 ## A page that was typed under the wrong number
-Say that Ann submitted page 52's lines as page 2. To move them:
+Say that Ann submitted page 52's lines as page 2. First look at `stitch status oakley`, to see that
+page 52 has no text. If it has one, `claim` only warns, and these commands go on to replace it.
 ```sh
-stitch show oakley 2 > lines.txt
-stitch claim oakley 52 --as Ann
-stitch submit oakley 52 lines.txt --as Ann
-stitch withdraw oakley 2 --as Ann
+stitch show oakley 2 > lines.txt &&
+  stitch claim oakley 52 --as Ann &&
+  stitch submit oakley 52 lines.txt --as Ann &&
+  stitch withdraw oakley 2 --as Ann
 ```
-If `claim` warns that page 52 already has a text, stop there unless you mean to replace it.
+Keep each `&&`. It runs a command only if the one before succeeded, so that page 2 isn't withdrawn
+until its lines are saved as page 52.
 
 `withdraw` needs no claim. Page 2 is then as if nobody had touched it, and its next submission is
 revision 1. The later joins that it reached are made again. **Its text is gone, and no earlier one

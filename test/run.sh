@@ -30,13 +30,23 @@ expect_exit 0 "$PROGRAM" --help
 expect_text out usage
 
 # README.md's way to move a page's lines to the right number.
+move_page() {
+  "$PROGRAM" show book 2 > lines.txt &&
+    "$PROGRAM" claim book 3 --as Ann &&
+    "$PROGRAM" submit book 3 lines.txt --as Ann &&
+    "$PROGRAM" withdraw book 2 --as Ann
+}
+
 echo '3 | Jun | 1760 | Ashby | Tom Hill' | expect_exit 0 "$PROGRAM" submit book 2 --as Ann
-"$PROGRAM" show book 2 > lines.txt
-expect_exit 0 "$PROGRAM" claim book 3 --as Ann
-expect_exit 0 "$PROGRAM" submit book 3 lines.txt --as Ann
 expect_exit 0 "$PROGRAM" claim book 2 --as Ann
 expect_text err 'already has a text by Ann'
-expect_exit 0 "$PROGRAM" withdraw book 2 --as Ann
+
+# It loses nothing if someone else holds the right page, or if it's run once too often.
+expect_exit 0 "$PROGRAM" claim book 3 --as Bob
+expect_exit 1 move_page
+expect_exit 0 "$PROGRAM" release book 3 --as Bob
+expect_exit 0 move_page
+expect_exit 1 move_page
 expect_exit 0 "$PROGRAM" index book
 expect_text out '3 | 3 Jun 1760 | Ashby | Tom Hill'
 expect_text out '1 finished, 0 unfinished. Pages missing: 1-2.'
