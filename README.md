@@ -1,12 +1,23 @@
 # stitch
 
-Volunteers index a parish book a page at a time, in any order, through a shared folder. Whoever
-finishes the second page at a break joins the two: a split entry is put together, and dates and
-places are carried into the ditto marks. It runs on Linux, with no server.
+`stitch` makes one index of an old parish book from pages that volunteers type separately, in any
+order. That takes more than putting the pages end to end, since an entry may run from one page to
+the next, and a ditto mark may point back several leaves.
 
-Build it with `stet release -o out/stitch`, and put out/ on your PATH.
+The volunteers share a folder. Each claims a page, types it and submits it. Whoever finishes the
+second page at a break makes the *join* between the two, which puts a split entry together and
+carries dates and places into the ditto marks. The program runs on Linux, and needs no server.
+
+To build it and put it on your PATH, run this at the top of the project:
+```sh
+stet release -o out/stitch
+export PATH="$PWD/out:$PATH"
+```
 
 ## An example
+Run these commands in an empty folder. They start a book of three pages, and Bob submits page 2.
+Each of his lines gives a day, a month, a year, a place and an entry. The arrow says that his first
+entry began on the page before.
 ```sh
 stitch init oakley --pages 3
 
@@ -18,6 +29,7 @@ END
 
 stitch index oakley
 ```
+The last command prints the index so far, where both entries are waiting for page 1.
 ```
 Unfinished:
 2 | ? ? ? | ? | -> liam Smith | awaits page 1
@@ -35,6 +47,7 @@ END
 
 stitch index oakley
 ```
+The index now has the split entry in one piece, and every ditto mark is filled in.
 ```
 1 | 7 Mar 1742 | Oakley | Mary Reed
 1-2 | 9 Mar 1742 | Oakley | John, son of William Smith
@@ -44,7 +57,7 @@ stitch index oakley
 ```
 
 ## Commands
-| `stitch` … | |
+| `stitch` … | What it does |
 |-|-|
 | `init BOOK --pages N` | Starts a book in the folder BOOK |
 | `claim BOOK [PAGE] --as NAME` | Claims that page, or the first free one |
@@ -63,17 +76,10 @@ Claiming a page that has a text, even your own, warns on standard error that sub
 it for good, and names whoever submitted it. If you meant another page, `release` this one.
 
 If a command is killed, run it again. A killed `claim` with no page may already have got one, so
-look at `status` first.
+look at `status` first. `index` finishes any joins that were left open.
 
-`index` finishes any joins that were left open, or that an earlier version got wrong, so a book
-that's already started needs nothing submitted again.
-
-If book.json is lost, run `init` again. It refuses a size that's below a page that's submitted or
+If book.json is deleted, run `init` again. It refuses a size that's below a page that's submitted or
 claimed, and names the highest such page.
-
-Pages beyond the book's end are left out without a warning. An earlier version's `init` could leave
-a book too small for its pages, and so can an edit of book.json. To mend that, remove book.json and
-run `init` again with the right size.
 
 The exit code is 1 for a refusal, 2 for a wrong command line, and 3 for trouble with a file.
 
@@ -110,20 +116,18 @@ page hasn't been submitted, and `index` finishes any joins that it left open.
   earlier. A word that's broken there ends with `=`. But a `=` or hyphen that's a word by itself in
   the entry's text is kept, with a space after it: `Tom Cole = ->` and `Ann` give `Tom Cole = Ann`.
 - A page is refused if an entry's line begins or ends with `→`, or its text begins with `→` or `->`.
-  **No other look-alike is caught,** such as `⇒` or `–>`. An arrow in the middle of the text is just
-  text, and a page that's already saved keeps all of these.
+  An arrow in the middle of the text is just text.
 - A page with no entries is the one word `blank`.
 - A line that's the one word `lost` marks something that's torn out or can't be read. It may be the
   whole page, or stand anywhere among its entries, any number of times. The entry directly before it
   may end with `->`, and the one directly after may begin with `->`.
 - Lines that begin with `#` are comments. One with four or more `|` needs a space directly after the
   `#`, or the page is refused, since `#1 | Mar | 1742 | Ashby | Mary` may be meant as an entry.
-- Six invisible characters are ignored wherever spaces are, at either end of a line or a column, and
-  beside an arrow:
+- Six invisible characters are ignored wherever spaces are, which is at either end of a line or a
+  column, and beside an arrow. Elsewhere they're kept, and a ditto mark with one inside it is
+  refused. These are the six:
   <!-- src/transcription.tests checks the next line against the program's invisible characters. -->
   `U+FEFF` `U+200B` `U+200C` `U+200D` `U+2060` `U+00AD`
-  **No others are ignored.** Elsewhere they're kept, so a ditto mark with one inside it is refused. Earlier versions of `stitch`
-  may misread a page that has them, or call it damaged, so everyone on that book needs this one.
 
 ## The date and place of a split entry
 Clerks often write the date again at the head of a page. For day, month and year, each by itself,
@@ -142,10 +146,6 @@ however many pages an entry crosses:
 The parts of a place are joined, since `Nether` and `Stowey` may be one name. A later part adds
 nothing if the place so far is exactly that part, or ends with a space and then that part. So
 `Nether Stowey` and `Stowey` give `Nether Stowey`.
-
-**Everything else runs together:** `Ashby` and `by` give `Ashby by`, and `Oakley` and `Okeley` give
-`Oakley Okeley`, as do the ditto marks below. To mend that, correct the later page to have a ditto
-mark there.
 
 A page may break beside the `do` in a name, so `Vila do` and `Conde` give `Vila do Conde`. But if a
 place ends up with several words, and the first or last is `do`, in capitals or not, an entry that
@@ -170,9 +170,7 @@ Partly lost:
 1 finished, 2 partly lost, 0 unfinished. No pages missing. Pages with losses: 2.
 ```
 An entry whose beginning is lost keeps the date and place that its surviving parts give, and has `?`
-in any column that they all leave empty. **Such a value may be only the end of a word or a name,**
-as `tember` or `Stowey` is, and the program can't tell. Ditto marks below repeat it as usual, and
-their entries may be listed as finished.
+in any column that they all leave empty.
 
 `stitch losses oakley` tells a searcher which dates the book can't answer for:
 ```
@@ -183,11 +181,47 @@ gives the first and last pages with a loss, and the dates of the entries before 
 says `awaits page N` if a missing page is nearer than any entry, and `start` or `end` if there's
 neither. A book with no losses prints `No losses.`
 
-If a leaf turns up, or a loss is noticed later, correct the page as usual. Earlier versions of
-`stitch` take a page with a `lost` line for a damaged one, so everyone on that book needs this one.
+If a leaf turns up, or a loss is noticed later, correct the page as usual.
+
+## Limits
+The program can't tell these from what was meant, so they can put something wrong among the finished
+entries, or leave something out.
+- Only the one word `lost` marks a loss. `lost | | | | corner torn` is an entry, and ditto marks
+  pass it.
+- Only the listed ditto marks count. `“”`, `””` and `""""` are values.
+- No look-alike of an arrow is caught but `→`, so `⇒` and `–>` are text.
+- No invisible characters are ignored but the six that are listed.
+- A split entry with an empty year takes the next page's, so `31 Dec` may be a year late.
+- The parts of a place run together unless the later one repeats its last words. `Ashby` and `by`
+  give `Ashby by`, and `Oakley` and `Okeley` give `Oakley Okeley`, as do the ditto marks below. To
+  mend that, correct the later page to have a ditto mark there.
+- A forgotten arrow lets ditto marks spread a fragment such as `tember`. The part that has its arrow
+  is listed as unfinished, but the entries below it, and the part with no arrow, may be finished.
+- An entry whose beginning is lost may likewise have only the end of a word or a name, such as
+  `tember` or `Stowey`, and the ditto marks below repeat it.
+- If files are joined by `cat`, a last comment with no newline swallows the next line.
+- Pages beyond the book's end are left out without a warning, as after an edit of book.json. To mend
+  that, remove book.json and run `init` again with the right size.
+
+These limits come from sharing a folder.
+- A `submit` that's waiting for input keeps the folder that it began with. If that folder is renamed
+  and a copy is put in its place meanwhile, the page is saved only in the old one.
+- Later commands can overtake a waiting `withdraw`, so on a busy book it may wait a long time.
+- The folder has to support flock. Separate accounts and network file systems haven't been tried.
+
+## Books from earlier versions
+- A book that's already started needs nothing submitted again. `index` makes again any join that an
+  earlier version got wrong.
+- A page that's already saved still reads, even if it would now be refused, as for a mistyped arrow.
+  NOTES.md says how such lines are read.
+- Everyone on a book needs this version if any page has a `lost` line or invisible characters.
+  Earlier versions take a page with a `lost` line for a damaged one, and may misread one with
+  invisible characters or call it damaged.
+- An earlier version's `init` could leave a book too small for its pages. Mend it as Limits says.
 
 ## What's proved, and what's tested
-Proved, of the entries that are made from the parsed pages (src/index.stet and src/promises.stet):
+These are proved of the entries that are made from the parsed pages, in src/index.stet and
+src/promises.stet:
 - Every line of every finished page, apart from `lost`, is in exactly one entry, in book order.
 - Two parts whose arrows meet are one entry, unless a loss or a page that's really missing lies
   between them. Lines are never joined without an arrow on both sides, and an entry with an unpaired
@@ -205,7 +239,7 @@ Proved, of the entries that are made from the parsed pages (src/index.stet and s
 - The entries depend only on the lines and losses of the pages that were read, and not on their
   revisions or on the saved joins.
 
-Proved, of the rest:
+These are proved of the rest of the program:
 - The index's text lists each entry once, with the joined text of all its parts. An entry is listed
   and counted as finished exactly when it has both ends, no unknown value, and no place that's found
   to be partly a ditto mark. It's partly lost exactly when it lacks an end or a value, and all that
@@ -241,28 +275,27 @@ the commands pass these results on. So the rules on who may change a page are pr
 record in memory, for one command at a time. That the pages are passed to the index in book order is
 checked on every call.
 
-Only tested:
-- What each typed line parses to. Generated pages have to read back as they were typed.
-- That a page that an earlier version saved still reads.
-- The rest of what's printed: an entry's pages, date and place, its reasons, the pages that are
-  missing or have losses, the lines of `losses`, and the joins that a submission reports. Generated
-  books are compared with a model.
-- That the index of a book with no `lost` line says nothing of losses.
-- That the files hold each page's latest text, so that the order of submissions and corrections
-  doesn't affect the index.
-- That a withdrawal clears the text from its page's file, and that neither a withdrawal nor a
-  submission changes another page.
-- That after a withdrawal the index is what it would be if the page had never been submitted, that
-  the right joins are reported, and that the page's next submission is a first one, even after a
-  crash.
-- That a claim warns exactly when the page has a text, and names whoever submitted it.
-- That the saved joins get up to date, and that a submission reports the right ones after a crash.
-- That a finished or partly lost entry doesn't change as the other pages come.
-- That a book with an earlier version's joins gives the same answers as a new one, and that a
-  join that's damaged or can't be read never changes the index.
-- The locks: that each join is made once when pages finish together, that a reader sees the book at
-  one instant, and that a kill, a power cut or a failing disk loses no saved page. These run on a
-  simulated machine, as do withdrawals beside other commands. The racing submissions and killed
-  corrections run with real processes too.
+These are only tested:
+- Each typed line parses to what it should. Generated pages have to read back as they were typed.
+- A page that an earlier version saved still reads.
+- The rest of what's printed is right: an entry's pages, date and place, its reasons, the pages that
+  are missing or have losses, the lines of `losses`, and the joins that a submission reports.
+  Generated books are compared with a model.
+- The index of a book with no `lost` line says nothing of losses.
+- The files hold each page's latest text, so the order of submissions and corrections doesn't affect
+  the index.
+- A withdrawal clears the text from its page's file, and neither a withdrawal nor a submission
+  changes another page.
+- After a withdrawal the index is what it would be if the page had never been submitted, the right
+  joins are reported, and the page's next submission is a first one, even after a crash.
+- A claim warns exactly when the page has a text, and names whoever submitted it.
+- The saved joins get up to date, and a submission reports the right ones after a crash.
+- A finished or partly lost entry doesn't change as the other pages come.
+- A book with an earlier version's joins gives the same answers as a new one, and a join that's
+  damaged or can't be read never changes the index.
+- Each join is made once when pages finish together, a reader sees the book at one instant, and a
+  kill, a power cut or a failing disk loses no saved page. These tests run on a simulated machine,
+  as do withdrawals beside other commands. The racing submissions and killed corrections run with
+  real processes too.
 
-Separate accounts and network file systems haven't been tried. The folder has to support flock.
+To check all of this, run `stet prove --thorough` and then `stet test --thorough --scripts`.
