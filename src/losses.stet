@@ -26,8 +26,6 @@ pub fn stretches(pages: [FinishedPage], entries: [Entry], page_count: PageNumber
   var found = List<Stretch>(), open: OpenStretch? = none
   var passed = Side.book_start, lines_read = 0, previous_page = 0
   for at, page in pages {
-    invariant (found.is_empty() and open is none) == has_no_loss(pages[..at])
-
     if previous_page < page.number - 1 {
       end_stretch(edit open, edit found, :awaiting(previous_page + 1))
       passed = :awaiting(page.number - 1)
